@@ -1,0 +1,98 @@
+// The parts of a canal that never change: its pools, and the gates and paddles between them.
+//
+// Levels are in centimetres above the lower river, and water is in cubic metres. Every lock and
+// side pond covers 100 m², so one centimetre of its level is exactly one cubic metre.
+
+pub type Kind = river | lock | summit | pond
+
+// A body of water. It can't drain below `low`, and what would rise above `high` spills over a weir
+// to the river. A river and the summit have a single level.
+pub data Pool { kind: Kind, low: Int, high: Int, start: Int } where low <= start <= high
+
+pub data LockPlan {
+  rise: Int,
+  is_full: Bool = false,
+  ponds: Size = 0,
+  are_ponds_full: Bool = false,
+}
+
+// The locks on each side of the summit, from west to east. Two on one side make a staircase. With
+// none, the canal ends at the summit.
+pub data Plan { west: List<LockPlan> = [], east: List<LockPlan> = [], reservoir: Size }
+
+pub type Canal {
+  // The pools that boats use, from west to east, and then the side ponds.
+  pub readonly pools: List<Pool>,
+  // Gate n stands between pools n and n + 1.
+  pub readonly gate_count: Size,
+  // The two pools that each paddle joins. Paddle n is at gate n, and the side ponds' come after
+  // those, each with its lock first.
+  pub readonly paddles: List<(Size, Size)>,
+  // What the reservoir holds at the start.
+  pub readonly reservoir: Size,
+}
+
+pub fn Canal.new(plan: Plan) -> Canal {
+  west_rise = plan.west.sum(lock => lock.rise)
+  top = max(west_rise, plan.east.sum(lock => lock.rise))
+
+  var pools = List<Pool>(), level = top - west_rise
+  if not plan.west.is_empty() { pools.push(steady_pool(:river, level)) }
+  for lock in plan.west {
+    pools.push(lock_pool(lock, level))
+    level += lock.rise
+  }
+
+  pools.push(steady_pool(:summit, top))
+  for lock in plan.east {
+    level -= lock.rise
+    pools.push(lock_pool(lock, level))
+  }
+
+  if not plan.east.is_empty() { pools.push(steady_pool(:river, level)) }
+
+  gate_count = pools.size - 1
+  var paddles: List<(Size, Size)> = []
+  for gate in 0..gate_count { paddles.push((gate, gate + 1)) }
+
+  lock_plans = plan.west + plan.east
+  var locks_done = 0
+  for index in 0..=gate_count {
+    if pools[index].kind is not :lock { continue }
+    for pond in side_ponds(lock_plans[locks_done], pools[index].low) {
+      paddles.push((index, pools.size))
+      pools.push(pond)
+    }
+
+    locks_done += 1
+  }
+
+  Canal { pools, gate_count, paddles, reservoir: plan.reservoir }
+}
+
+fn steady_pool(kind: Kind, level: Int) -> Pool {
+  Pool { kind, low: level, high: level, start: level }
+}
+
+fn lock_pool(lock: LockPlan, low: Int) -> Pool {
+  high = low + lock.rise
+  Pool { kind: :lock, low, high, start: if lock.is_full { high } else { low } }
+}
+
+// Returns a lock's ponds, the highest first. The rise is cut into equal layers. Each pond takes the
+// layer above its own from a falling lock, and gives it to the layer below in a rising one, so the
+// top and bottom layers have no pond.
+fn side_ponds(lock: LockPlan, lock_low: Int) -> List<Pool> {
+  layer = lock.rise / (lock.ponds + 2)
+  List.filled_by(lock.ponds, index => {
+    low = lock_low + (lock.ponds - index) * layer
+    high = low + layer
+    Pool { kind: :pond, low, high, start: if lock.are_ponds_full { high } else { low } }
+  })
+}
+
+pub fn Canal.summit(self) -> Size {
+  @pools.find_where(pool => pool.kind is :summit) else panic("every canal has a summit")
+}
+
+pub fn Canal.pond_count(self) -> Size { @paddles.size - @gate_count }
