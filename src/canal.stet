@@ -30,7 +30,7 @@ pub type Canal {
   pub readonly paddles: List<(Size, Size)>,
   // What the reservoir holds at the start.
   pub readonly reservoir: Size,
-}
+} where gate_count < pools.size
 
 pub fn Canal.new(plan: Plan) -> Canal {
   west_rise = plan.west.sum(lock => lock.rise)

@@ -1,0 +1,176 @@
+// Where the water is, and the moves that change that. `Position.play` is the only way to get from
+// one position to another.
+import ./canal { Canal, Kind }
+
+// A gate's move opens it if it's shut, and shuts it if it's open. A paddle's move raises it, lets
+// the water run until it stops, and drops it again.
+pub type Move = gate(Size) | paddle(Size)
+
+pub type Refusal =
+  | levels_differ(gate: Size)
+  | already_level(paddle: Size)
+  | gate_is_open(gate: Size)
+  | nothing_to_give(pool: Size)
+  | reservoir_too_low(needed: Int)
+
+pub type Position {
+  pub readonly canal: Frozen<Canal>,
+  // One for each of the canal's pools.
+  pub readonly levels: List<Int>,
+  pub readonly is_open: List<Bool>,
+  pub readonly reservoir: Int,
+  // All the water that has run or spilled into the rivers.
+  pub readonly in_rivers: Int = 0,
+}
+  claim @levels.size == @canal.pools.size and @is_open.size == @canal.gate_count < @levels.size
+
+  // No water is made or lost. It's in the reservoir, in a pool or in a river.
+  claim @reservoir + @levels.sum() + @in_rivers
+    == @canal.reservoir + @canal.pools.map(pool => pool.start).sum()
+
+  // Nothing is overdrawn or overfilled.
+  claim @reservoir >= 0 and @in_rivers >= 0
+  claim every at in 0..@levels.size { @canal.pools[at].low <= @levels[at] <= @canal.pools[at].high }
+
+  // An open gate has the same level on both sides.
+  claim every gate in 0..@is_open.size { not @is_open[gate] or @levels[gate] == @levels[gate + 1] }
+
+pub fn Position.new(take canal: Canal) -> Position {
+  Position {
+    levels: canal.pools.map(pool => pool.start),
+    is_open: List.filled(canal.gate_count, false),
+    reservoir: canal.reservoir,
+    canal: Frozen.of(canal),
+  }
+}
+
+pub fn Position.water_used(self) -> Int { @canal.reservoir - @reservoir }
+
+// Returns how much more the pools of this kind hold than they did at the start.
+pub fn Position.gain_in(self, kind: Kind) -> Int {
+  var gain = 0
+  for at, pool in @canal.pools {
+    if pool.kind == kind { gain += @levels[at] - pool.start }
+  }
+
+  gain
+}
+
+// Whether this canal has the thing that the move names.
+pub fn Position.has(self, move: Move) -> Bool {
+  match move {
+    :gate(gate) => gate < @is_open.size
+    :paddle(paddle) => paddle < @canal.paddles.size
+  }
+}
+
+pub fn Position.play(edit self, move: Move) fails Refusal {
+  require @has(move)
+
+  claim if fails { identical(self, old self) }
+  claim identical(@canal, old @canal)
+
+  // Water never goes back up to the reservoir or out of a river, and only a paddle moves it.
+  claim @reservoir <= old @reservoir and @in_rivers >= old @in_rivers
+  claim move is :paddle(_) or (@levels == old @levels and @reservoir == old @reservoir)
+
+  // A pool only rises by taking water through the paddle from one that was higher, and never rises
+  // above that one.
+  claim if move is :paddle(paddle) {
+    every at in 0..@levels.size {
+      @levels[at] <= (old @levels)[at]
+        or (across(@canal.paddles[paddle], at) is some(source)
+          and (old @levels)[source] > (old @levels)[at]
+          and @levels[source] >= @levels[at])
+    }
+  }
+
+  // A pool only falls by giving water through the paddle to one that was lower, and never falls
+  // below that one.
+  claim if move is :paddle(paddle) {
+    every at in 0..@levels.size {
+      @levels[at] >= (old @levels)[at]
+        or (across(@canal.paddles[paddle], at) is some(drain)
+          and (old @levels)[drain] < (old @levels)[at]
+          and @levels[drain] <= @levels[at])
+    }
+  }
+
+  // A gate moves exactly when the levels match.
+  claim if move is :gate(gate) {
+    succeeds == ((old @levels)[gate] == (old @levels)[gate + 1])
+      and succeeds == (@is_open[gate] != (old @is_open)[gate])
+  }
+
+  match move {
+    :gate(gate) => @swing_gate(gate)
+    :paddle(paddle) => @raise_paddle(paddle)
+  }
+}
+
+// The pool on the other side of a paddle, if `at` is on one side of it.
+spec fn across(sides: (Size, Size), at: Int) -> Size? {
+  if sides.0 == at { sides.1 } else if sides.1 == at { sides.0 } else { none }
+}
+
+fn Position.swing_gate(edit self, gate: Size) {
+  if @levels[gate] != @levels[gate + 1] { fail Refusal.levels_differ(gate) }
+  @is_open[gate] = not @is_open[gate]
+}
+
+// What a raised paddle lets through. Of `amount`, the lower pool holds `kept`, and the rest goes on
+// to the river.
+pub data Flow { from: Size, to: Size, amount: Int, kept: Int }
+
+// Returns what would run if this paddle were raised.
+pub fn Position.flow(self, paddle: Size) -> Flow fails Refusal {
+  (a, b) = @canal.paddles[paddle]
+  if @levels[a] == @levels[b] { fail Refusal.already_level(paddle) }
+  (from, to) = if @levels[a] > @levels[b] { (a, b) } else { (b, a) }
+  if (@open_gate_of(from) else @open_gate_of(to)) is some(gate) { fail Refusal.gate_is_open(gate) }
+
+  source = @canal.pools[from]
+  drop = @levels[from] - @levels[to]
+  room = @canal.pools[to].high - @levels[to]
+
+  // The reservoir makes up whatever the summit gives, so only the lower level moves.
+  if source.kind is :summit {
+    needed = min(drop, room)
+    if needed > @reservoir { fail Refusal.reservoir_too_low(needed) }
+    return Flow { from, to, amount: needed, kept: needed }
+  }
+
+  spare = @levels[from] - source.low
+  if spare == 0 { fail Refusal.nothing_to_give(from) }
+
+  // If the lower pool fills before they meet, the upper one goes on falling to its brim.
+  if room <= drop / 2 {
+    amount = min(spare, drop - room)
+    return Flow { from, to, amount, kept: min(amount, room) }
+  }
+
+  // They meet halfway. An odd centimetre stays in the upper pool.
+  if drop == 1 { fail Refusal.already_level(paddle) }
+  amount = min(spare, drop / 2)
+  Flow { from, to, amount, kept: amount }
+}
+
+// Returns an open gate that stops this pool's level from being changed.
+fn Position.open_gate_of(self, at: Size) -> Size? {
+  pool = @canal.pools[at]
+  if pool.low == pool.high { return none }
+  if 0 < at <= @is_open.size and @is_open[at - 1] { return at - 1 }
+  if at < @is_open.size and @is_open[at] { at } else { none }
+}
+
+fn Position.raise_paddle(edit self, paddle: Size) {
+  flow = @flow(paddle)
+  if @canal.pools[flow.from].kind is :summit {
+    @reservoir -= flow.amount
+  } else {
+    @levels[flow.from] -= flow.amount
+  }
+
+  @levels[flow.to] += flow.kept
+  @in_rivers += flow.amount - flow.kept
+}
