@@ -1,4 +1,5 @@
-// The parts of a canal that never change: its pools, and the gates and paddles between them.
+// The parts of a canal that never change: its pools, the gates and paddles between them, and its
+// boats.
 //
 // Levels are in centimetres above the lower river, and water is in cubic metres. Every lock and
 // side pond covers 100 m², so one centimetre of its level is exactly one cubic metre.
@@ -16,9 +17,27 @@ pub data LockPlan {
   are_ponds_full: Bool = false,
 }
 
+// Lengths are in thirds of a lock.
+pub const lock_length = 3
+pub type Length = Int where 1 <= it <= lock_length
+
+// A boat starts at one end of the canal, and only ever moves toward the other.
+pub table Heading | step: Int {
+  east            | 1
+  west            | -1
+}
+
+pub data Boat { name: Text, length: Length, heading: Heading }
+
 // The locks on each side of the summit, from west to east. Two on one side make a staircase. With
 // none, the canal ends at the summit.
-pub data Plan { west: List<LockPlan> = [], east: List<LockPlan> = [], reservoir: Size }
+pub data Plan {
+  west: List<LockPlan> = [],
+  east: List<LockPlan> = [],
+  boats: List<Boat> = [],
+  berths: Size? = none,
+  reservoir: Size,
+}
 
 pub type Canal {
   // The pools that boats use, from west to east, and then the side ponds.
@@ -28,6 +47,9 @@ pub type Canal {
   // The two pools that each paddle joins. Paddle n is at gate n, and the side ponds' come after
   // those, each with its lock first.
   pub readonly paddles: List<(Size, Size)>,
+  pub readonly boats: List<Boat>,
+  // How many boats the summit can hold, or none if there's no limit.
+  pub readonly berths: Size?,
   // What the reservoir holds at the start.
   pub readonly reservoir: Size,
 } where gate_count < pools.size
@@ -67,7 +89,14 @@ pub fn Canal.new(plan: Plan) -> Canal {
     locks_done += 1
   }
 
-  Canal { pools, gate_count, paddles, reservoir: plan.reservoir }
+  Canal {
+    pools,
+    gate_count,
+    paddles,
+    boats: plan.boats,
+    berths: plan.berths,
+    reservoir: plan.reservoir,
+  }
 }
 
 fn steady_pool(kind: Kind, level: Int) -> Pool {
@@ -96,3 +125,12 @@ pub fn Canal.summit(self) -> Size {
 }
 
 pub fn Canal.pond_count(self) -> Size { @paddles.size - @gate_count }
+
+// The pool in which a boat with this heading starts.
+pub fn Canal.origin(self, heading: Heading) -> Size {
+  if heading is :east { 0 } else { @gate_count }
+}
+
+pub fn Canal.destination(self, heading: Heading) -> Size {
+  if heading is :east { @gate_count } else { 0 }
+}

@@ -1,10 +1,10 @@
-// Where the water is, and the moves that change that. `Position.play` is the only way to get from
-// one position to another.
-import ./canal { Canal, Kind }
+// Where the water and the boats are, and the moves that change that. `Position.play` is the only
+// way to get from one position to another.
+import ./canal { Canal, Kind, lock_length }
 
 // A gate's move opens it if it's shut, and shuts it if it's open. A paddle's move raises it, lets
-// the water run until it stops, and drops it again.
-pub type Move = gate(Size) | paddle(Size)
+// the water run until it stops, and drops it again. A boat's takes it through the next gate.
+pub type Move = gate(Size) | paddle(Size) | boat(Size)
 
 pub type Refusal =
   | levels_differ(gate: Size)
@@ -12,17 +12,25 @@ pub type Refusal =
   | gate_is_open(gate: Size)
   | nothing_to_give(pool: Size)
   | reservoir_too_low(needed: Int)
+  | has_arrived(boat: Size)
+  | gate_is_shut(boat: Size, gate: Size)
+  | head_on(boat: Size, other: Size)
+  | lock_is_full(boat: Size, room: Int)
+  | no_berth(boat: Size)
 
 pub type Position {
   pub readonly canal: Frozen<Canal>,
   // One for each of the canal's pools.
   pub readonly levels: List<Int>,
   pub readonly is_open: List<Bool>,
+  // The pool that each boat is in.
+  pub readonly places: List<Size>,
   pub readonly reservoir: Int,
   // All the water that has run or spilled into the rivers.
   pub readonly in_rivers: Int = 0,
 }
   claim @levels.size == @canal.pools.size and @is_open.size == @canal.gate_count < @levels.size
+  claim @places.size == @canal.boats.size
 
   // No water is made or lost. It's in the reservoir, in a pool or in a river.
   claim @reservoir + @levels.sum() + @in_rivers
@@ -39,6 +47,7 @@ pub fn Position.new(take canal: Canal) -> Position {
   Position {
     levels: canal.pools.map(pool => pool.start),
     is_open: List.filled(canal.gate_count, false),
+    places: canal.boats.map(boat => canal.origin(boat.heading)),
     reservoir: canal.reservoir,
     canal: Frozen.of(canal),
   }
@@ -56,11 +65,28 @@ pub fn Position.gain_in(self, kind: Kind) -> Int {
   gain
 }
 
+pub fn Position.has_arrived(self, boat: Size) -> Bool {
+  @places[boat] == @canal.destination(@canal.boats[boat].heading)
+}
+
+pub fn Position.is_solved(self) -> Bool {
+  claim result == every boat in 0..@places.size {
+    @places[boat] == if @canal.boats[boat].heading is :east { @canal.gate_count } else { 0 }
+  }
+
+  for boat in 0..@places.size {
+    if not @has_arrived(boat) { return false }
+  }
+
+  true
+}
+
 // Whether this canal has the thing that the move names.
 pub fn Position.has(self, move: Move) -> Bool {
   match move {
     :gate(gate) => gate < @is_open.size
     :paddle(paddle) => paddle < @canal.paddles.size
+    :boat(boat) => boat < @places.size
   }
 }
 
@@ -102,9 +128,20 @@ pub fn Position.play(edit self, move: Move) fails Refusal {
       and succeeds == (@is_open[gate] != (old @is_open)[gate])
   }
 
+  // A boat only moves when it's asked to, and then by one pool, through an open gate.
+  claim every boat in 0..@places.size {
+    if succeeds and move == :boat(boat) {
+      @places[boat] == (old @places)[boat] + @canal.boats[boat].heading.step
+        and @is_open[min(@places[boat], (old @places)[boat])]
+    } else {
+      @places[boat] == (old @places)[boat]
+    }
+  }
+
   match move {
     :gate(gate) => @swing_gate(gate)
     :paddle(paddle) => @raise_paddle(paddle)
+    :boat(boat) => @move_boat(boat)
   }
 }
 
@@ -173,4 +210,37 @@ fn Position.raise_paddle(edit self, paddle: Size) {
 
   @levels[flow.to] += flow.kept
   @in_rivers += flow.amount - flow.kept
+}
+
+fn Position.move_boat(edit self, boat: Size) {
+  if @has_arrived(boat) { fail Refusal.has_arrived(boat) }
+  next = Size(@places[boat] + @canal.boats[boat].heading.step)
+  gate = min(@places[boat], next)
+  if not @is_open[gate] { fail Refusal.gate_is_shut(boat, gate) }
+  @check_room(boat, next)
+  @places[boat] = next
+}
+
+// Fails unless the boat can join those that are in this pool.
+fn Position.check_room(self, boat: Size, pool: Size) {
+  match @canal.pools[pool].kind {
+    :lock => {
+      var room = lock_length
+      for other, place in @places {
+        if place != pool { continue }
+        if @canal.boats[other].heading != @canal.boats[boat].heading {
+          fail Refusal.head_on(boat, other)
+        }
+
+        room -= @canal.boats[other].length
+      }
+
+      if @canal.boats[boat].length > room { fail Refusal.lock_is_full(boat, room) }
+    }
+    :summit => if @canal.berths is some(berths)
+        and @places.count(place => place == pool) >= berths {
+      fail Refusal.no_berth(boat)
+    }
+    :river | :pond => {}
+  }
 }

@@ -1,4 +1,4 @@
-import ./canal { LockPlan, Plan }
+import ./canal { Boat, Heading, Length, LockPlan, Plan }
 
 fn hillside(take west: List<LockPlan>, reservoir: Size = 5000) -> Position {
   Position.new(Canal.new(Plan { west, reservoir }))
@@ -77,4 +77,53 @@ test "a staircase's upper lock fills the lower one, and spills if that's full" {
   expect position.levels == [0, 200, 200, 400] and position.in_rivers == 0
   position.raise([2, 1])
   expect position.levels == [0, 200, 200, 400] and position.in_rivers == 200
+}
+
+fn hill_with(boats: [(Length, Heading)], berths: Size? = none) -> Position {
+  Position.new(Canal.new(Plan {
+    west: [LockPlan { rise: 200 }],
+    east: [LockPlan { rise: 200 }],
+    boats: boats.map(((length, heading)) => Boat { name: "", length, heading }),
+    berths,
+    reservoir: 5000,
+  }))
+}
+
+fn Position.play_all(edit self, moves: [Move]) {
+  for move in moves { @play(move) }
+}
+
+test "a boat crosses the hill, and then stays put" {
+  var position = hill_with([(3, :east)])
+  expect position.play(:boat(0)) fails :gate_is_shut(0, 0)
+  position.play_all([:gate(0), :boat(0), :gate(0), :paddle(1), :gate(1), :boat(0)])
+  position.play_all([:paddle(2), :gate(2), :boat(0), :gate(2), :paddle(3), :gate(3)])
+  expect not position.is_solved()
+  position.play(:boat(0))
+  expect position.is_solved() and position.water_used() == 400
+  expect position.play(:boat(0)) fails :has_arrived(0)
+}
+
+test "boats share a lock if their lengths fit" {
+  var position = hill_with([(2, :west), (2, :west), (1, :west), (1, :west)])
+  position.play_all([:gate(3), :boat(0)])
+  expect position.play(:boat(1)) fails :lock_is_full(1, 1)
+  position.play(:boat(2))
+  expect position.play(:boat(3)) fails :lock_is_full(3, 0)
+  expect position.places == [3, 4, 3, 4]
+}
+
+test "boats can't meet head on in a lock, and the summit has only so many berths" {
+  for berths in 1..=2 {
+    var position = hill_with([(1, :east), (1, :west)], berths)
+    position.play_all([:gate(0), :boat(0), :gate(0), :paddle(1), :gate(1), :boat(0)])
+    position.play_all([:gate(3), :boat(1), :gate(3), :paddle(2), :gate(2)])
+    expect position.play(:boat(0)) fails :head_on(0, 1)
+    if berths == 1 {
+      expect position.play(:boat(1)) fails :no_berth(1)
+    } else {
+      position.play_all([:boat(1), :boat(0)])
+      expect position.places == [3, 2]
+    }
+  }
 }
