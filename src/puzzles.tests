@@ -1,0 +1,47 @@
+fn least_water(plan: Plan) -> Int? { solver.best_route(Position.new(Canal.new(plan)))?.water }
+
+fn plan_of(name: Str) -> Plan {
+  setting = settings.first_where(setting => setting.name == name) else panic("no such puzzle")
+  setting.plan
+}
+
+test "every puzzle is solved by playing its route, which draws exactly the target" {
+  set_time_limit(120s)
+  var targets = List<Int>()
+  for setting in settings {
+    puzzle = Puzzle.new(setting)
+    var position = copy puzzle.start
+    for move in puzzle.route {
+      expect not position.is_solved()
+      position.play(move)
+    }
+
+    expect position.is_solved() and setting.plan.reservoir - position.reservoir == puzzle.target
+    targets.push(puzzle.target)
+  }
+
+  expect targets == [200, 480, 520, 500, 720, 480, 720, 660, 700, 1320, 900, 960]
+}
+
+test "the reservoir dwindles through the summer" {
+  expect settings[0].plan.reservoir <= reservoir_capacity
+  for index in 1..settings.size {
+    expect settings[index].plan.reservoir < settings[index - 1].plan.reservoir
+  }
+}
+
+test "a puzzle's target needs what the puzzle teaches" {
+  regatta = plan_of("Regatta Day")
+  unshared = regatta.boats.map(boat => Boat { ..boat, length: 3 })
+  expect least_water(Plan { ..regatta, boats: unshared }) == 1680
+
+  thrift = plan_of("Thrift Pond")
+  expect least_water(Plan { ..thrift, west: [LockPlan { ..thrift.west[0], ponds: 0 }] }) == 720
+
+  // One direction after the other costs 260 more than taking turns.
+  turns = plan_of("Turn and Turn About")
+  expect least_water(Plan { ..turns, boats: copy turns.boats[..2] }) == 520
+  expect least_water(Plan { ..turns, boats: copy turns.boats[2..] }) == 260
+
+  expect least_water(Plan { ..plan_of("Narrow Neck"), berths: none }) == 500
+}
