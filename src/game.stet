@@ -1,0 +1,55 @@
+// One attempt at a puzzle, with everything that's needed to undo it.
+import ./puzzles { Puzzle }
+import ./rules { Move, Position, Refusal }
+
+// Earlier positions, the latest first. The screen's library copies the whole state at each key, and
+// this is as cheap to copy after a million moves as after one.
+type History = empty | before(Frozen<Position>, Frozen<History>)
+
+pub type Game {
+  pub readonly puzzle: Frozen<Puzzle>,
+  pub readonly now: Position,
+  history: History = :empty,
+}
+
+pub fn Game.new(take puzzle: Frozen<Puzzle>) -> Game { Game { now: puzzle.start, puzzle } }
+
+pub fn Game.play(edit self, move: Move) fails Refusal {
+  claim if fails { identical(self, old self) }
+  claim if succeeds { is_one_step_after(self, old self) }
+
+  var next = copy @now
+  next.play(move)
+  @go_to(next)
+}
+
+// Goes back to the start. That can be undone like a move.
+pub fn Game.restart(edit self) {
+  claim is_one_step_after(self, old self) and identical(@now, @puzzle.start)
+
+  @go_to(@puzzle.start)
+}
+
+fn Game.go_to(edit self, take next: Position) {
+  @history = :before(Frozen.of(replace(edit @now, next)), Frozen.of(@history))
+}
+
+// Returns false if there's nothing to undo.
+pub fn Game.undo(edit self) -> Bool {
+  // Whatever game this one is a step after, it becomes that game again. That one's history comes
+  // back too, so the same holds for the next undo.
+  claim every earlier: Game {
+    if is_one_step_after(old self, earlier) { result and identical(self, earlier) }
+  }
+
+  :before(position, rest) = @history else return false
+  (@now, @history) = (position.value, rest.value)
+  true
+}
+
+spec fn is_one_step_after(later: Game, earlier: Game) -> Bool {
+  identical(later.puzzle, earlier.puzzle)
+    and later.history is :before(position, rest)
+    and identical(position.value, earlier.now)
+    and identical(rest.value, earlier.history)
+}

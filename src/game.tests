@@ -1,0 +1,31 @@
+fn game_of(number: Size) -> Game {
+  Game.new(Frozen.of(Puzzle.new(puzzles.settings[number - 1])))
+}
+
+test "undo goes back through every move and a restart, and skips refused moves" {
+  var game = game_of(7), seen = List<Position>()
+  for move in copy game.puzzle.route {
+    seen.push(game.now)
+    game.play(move)
+  }
+
+  expect game.play(:boat(0)) fails :has_arrived(0)
+  seen.push(game.now)
+  game.restart()
+  expect game.now == seen[0]
+
+  for position in reverse seen { expect game.undo() and game.now == position }
+  expect not game.undo()
+}
+
+test "undo has no limit" {
+  var game = game_of(1), undone = 0
+  for _ in 0..300_000 { game.play(:gate(0)) }
+
+  // A long history can be dropped, too.
+  for _ in 0..100_000 {
+    if game.undo() { undone += 1 }
+  }
+
+  expect undone == 100_000
+}
