@@ -1,0 +1,122 @@
+// What the player is told about a move: what it did, why it was refused, or that it's worth trying.
+import ./canal { Canal }
+import ./keys
+import ./rules { Move, Position, Refusal }
+
+const metres_per_length = 7
+
+pub fn metres(centimetres: Int) -> Text { "{centimetres / 100}.{(centimetres % 100).zero_pad(2)}" }
+pub fn volume(cubic_metres: Int) -> Text { "{cubic_metres.with_commas()} m³" }
+pub fn boat_length(length: Int) -> Text { "{length * metres_per_length} m" }
+
+fn boat_name(canal: Canal, boat: Size) -> Text {
+  "{canal.boats[boat].name} ({keys.for_boat(boat)})"
+}
+
+fn pool_name(canal: Canal, pool: Size) -> Text {
+  summit = canal.summit()
+  is_west = pool < summit
+  side = if summit == 0 or summit == canal.gate_count {
+    ""
+  } else if is_west {
+    "west "
+  } else {
+    "east "
+  }
+
+  match canal.pools[pool].kind {
+    :summit => "the summit"
+    :river => "the {side}river"
+    :lock => {
+      locks_on_side = if is_west { summit - 1 } else { canal.gate_count - summit - 1 }
+      step = if locks_on_side == 1 {
+        ""
+      } else if (pool - summit).abs() == 1 {
+        "upper "
+      } else {
+        "lower "
+      }
+
+      "the {step}{side}lock"
+    }
+    :pond => {
+      paddle = canal.paddles.find_where(sides => sides.1 == pool) else panic("a pond has a paddle")
+      "pond {keys.for_paddle(canal, paddle)}"
+    }
+  }
+}
+
+// Says why a move was refused in this position, and what would help.
+pub fn explain(refusal: Refusal, position: Position) -> Text {
+  canal = position.canal.value
+  levels = position.levels
+  match refusal {
+    :levels_differ(gate) => {
+      higher = if levels[gate] > levels[gate + 1] { gate } else { gate + 1 }
+      "Gate {keys.for_gate(gate)} won't open: {pool_name(canal, higher)} is {metres((levels[gate] - levels[gate + 1]).abs())} m higher than the other side. The levels have to match, and its paddle is {keys.for_paddle(canal, gate)}."
+    }
+    :already_level(paddle) => {
+      (a, b) = canal.paddles[paddle]
+      how = if levels[a] == levels[b] {
+        "already level"
+      } else {
+        "within a centimetre of each other"
+      }
+
+      "No water would run: {pool_name(canal, a)} and {pool_name(canal, b)} are {how}."
+    }
+    :gate_is_open(gate) => "Shut gate {keys.for_gate(gate)} first. A lock's level can't be changed while one of its gates is open."
+    :nothing_to_give(pool) => "No water would run: {pool_name(canal, pool)} is the higher side, and it's as low as it can go."
+    :reservoir_too_low(needed) => "That needs {volume(needed)}, and the reservoir has only {volume(position.reservoir)} left. Undo with U, or restart with R."
+    :has_arrived(boat) => "{boat_name(canal, boat)} is already through and on her way."
+    :gate_is_shut(boat, gate) =>
+      "{boat_name(canal, boat)} can't go on: gate {keys.for_gate(gate)} is shut."
+    :head_on(boat, other) => "{boat_name(canal, boat)} can't go in: {boat_name(canal, other)} is in that lock, facing the other way, and they can't pass there."
+    :lock_is_full(boat, room) => {
+      left = if room == 0 { "no room" } else { "only {boat_length(room)}" }
+      "{boat_name(canal, boat)} won't fit: she is {boat_length(canal.boats[boat].length)} long, and the lock has {left} left."
+    }
+    :no_berth(boat) => "{boat_name(canal, boat)} can't go on: every berth at the summit is taken."
+  }
+}
+
+// Says what a move did.
+pub fn describe(move: Move, before: Position, after: Position) -> Text {
+  canal = after.canal.value
+  match move {
+    :gate(gate) =>
+      "Gate {keys.for_gate(gate)} {if after.is_open[gate] { "swings open" } else { "is shut" }}."
+    :boat(boat) if after.has_arrived(boat) =>
+      "{boat_name(canal, boat)} is through, and sails on with a wave."
+    :boat(boat) => "{boat_name(canal, boat)} moves into {pool_name(canal, after.places[boat])}."
+    :paddle(paddle) =>
+      describe_flow(canal, before.flow(paddle) catch _ { panic("the move was allowed") })
+  }
+}
+
+fn describe_flow(canal: Canal, flow: rules.Flow) -> Text {
+  source = if canal.pools[flow.from].kind is :summit {
+    "the reservoir, through the summit,"
+  } else {
+    pool_name(canal, flow.from)
+  }
+
+  ran = "{volume(flow.amount)} runs from {source} into {pool_name(canal, flow.to)}."
+  if flow.kept == flow.amount or canal.pools[flow.to].kind is :river { return ran }
+  "{ran} That's more than it can hold, so {volume(flow.amount - flow.kept)} spills to the river."
+}
+
+// Tells the player to make a move, as in "Press A to open the gate."
+pub fn advise(move: Move, position: Position) -> Text {
+  canal = position.canal.value
+  purpose = match move {
+    :gate(gate) => "{if position.is_open[gate] { "shut" } else { "open" }} the gate"
+    :boat(boat) => "move {canal.boats[boat].name} on"
+    :paddle(paddle) => {
+      flow = position.flow(paddle) catch _ { panic("only an allowed move is advised") }
+      "let water from {pool_name(canal, flow.from)} into {pool_name(canal, flow.to)}"
+    }
+  }
+
+  "Press {keys.for_move(canal, move)} to {purpose}."
+}
