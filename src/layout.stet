@@ -1,0 +1,146 @@
+// Where each part of a canal goes in a picture of a given size. An x is a column, and a y is a
+// pixel, of which there are two to a row.
+import ./canal { Canal, lock_length }
+import ./rules { Position }
+
+// The smallest picture in which every puzzle has room.
+pub const min_columns = 80
+pub const min_rows = 17
+
+// The inside of a pool. `floor` is the first pixel of the masonry under it.
+pub data Basin { left: Int, right: Int, floor: Int }
+
+pub fn Basin.middle(self) -> Int { (@left + @right) / 2 }
+
+pub data Layout {
+  columns: Int,
+  // One for each of the canal's pools.
+  basins: List<Basin> = [],
+  gate_width: Int,
+  // The columns that a boat takes for each unit of its length.
+  boat_scale: Int,
+  summit_level: Int,
+  summit_y: Int,
+  // The y of level 0.
+  base_y: Int,
+}
+
+pub fn Layout.new(canal: Canal, columns: Int, rows: Int) -> Layout {
+  require columns >= min_columns and rows >= min_rows
+
+  summit_level = canal.pools[canal.summit()].high
+  spare_rows = rows - min_rows
+  base_row = rows - 3 - spare_rows / 6
+
+  // A higher hill is drawn higher, but not in proportion, so that a low one still fills the screen.
+  rise_rows = (8 + spare_rows / 2) * min(summit_level + 320, 800) / 800
+  var layout = Layout {
+    columns,
+    gate_width: if columns >= 120 { 2 } else { 1 },
+    boat_scale: min(columns / (canal.gate_count * 4 + 4), columns / 16),
+    summit_level,
+    summit_y: (base_row - rise_rows) * 2,
+    base_y: base_row * 2,
+  }
+
+  layout.add_reaches(canal, summit_depth: if spare_rows >= 8 { 4 } else { 2 })
+  layout.add_ponds(canal)
+  layout
+}
+
+pub fn Layout.y_of(self, level: Int) -> Int {
+  @base_y - ((@base_y - @summit_y) * level + @summit_level / 2) / @summit_level
+}
+
+// A lock just fits its boats. The rest of the width goes to the rivers and the summit, as 3 to 4.
+fn Layout.add_reaches(edit self, canal: Canal, summit_depth: Int) {
+  reaches = canal.pools[..canal.gate_count + 1]
+  lock_width = lock_length * @boat_scale + 2
+  open_width = @columns
+    - canal.gate_count * @gate_width
+    - reaches.count(pool => pool.kind is :lock) * lock_width
+  rivers = reaches.count(pool => pool.kind is :river)
+  river_width = open_width * 3 / (rivers * 3 + 4)
+
+  var left = 0
+  for pool in reaches {
+    (width, depth) = match pool.kind {
+      :summit => (open_width - rivers * river_width, summit_depth)
+      :river => (river_width, 3)
+      else => (lock_width, 3)
+    }
+
+    @basins.push(Basin { left, right: left + width, floor: (@y_of(pool.low) + depth).round_up(2) })
+    left += width + @gate_width
+  }
+}
+
+// Side ponds are cut into the hill under the summit, at their true height, the highest nearest to
+// its lock.
+fn Layout.add_ponds(edit self, canal: Canal) {
+  summit = copy @basins[canal.summit()]
+  width = max((summit.right - summit.left) / 3 - 1, 6)
+  var earlier = List<Size>()
+  for (lock, pond) in canal.paddles[canal.gate_count..] {
+    inset = 2 + earlier.count(other => other == lock) * (width + 1)
+    left = if lock < canal.summit() { summit.left + inset } else { summit.right - inset - width }
+    @basins.push(Basin { left, right: left + width, floor: @y_of(canal.pools[pond].low) })
+    earlier.push(lock)
+  }
+}
+
+pub fn Layout.boat_width(self, canal: Canal, boat: Size) -> Int {
+  canal.boats[boat].length * @boat_scale
+}
+
+// Returns the left end of each boat. One that's through is off the edge of the picture.
+pub fn Layout.boat_columns(self, position: Position) -> List<Int> {
+  canal = position.canal.value
+  var lefts = List.filled_by(canal.boats.size, boat => {
+    if canal.boats[boat].heading is :east { @columns + 1 } else { -1 - @boat_width(canal, boat) }
+  })
+
+  for pool in 0..=canal.gate_count {
+    var boats = List<Size>()
+    for boat, place in position.places {
+      if place == pool and not position.has_arrived(boat) { boats.push(boat) }
+    }
+
+    // Boats queue for the gate ahead of them, with the lowest number in front.
+    boats.sort_by(boat => if canal.boats[boat].heading is :west {
+      (0, Int(boat))
+    } else {
+      (1, -boat)
+    })
+
+    westbound = boats.count(boat => canal.boats[boat].heading is :west)
+    for at, left in moor(@basins[pool], boats.map(boat => @boat_width(canal, boat)), westbound) {
+      lefts[boats[at]] = left
+    }
+  }
+
+  lefts
+}
+
+// Places boats from west to east, of which the first few wait at the basin's west end. If they
+// don't fit in line they lie side by side, staggered so that the left end of each one shows.
+fn moor(basin: Basin, widths: [Int], at_west_end: Size) -> List<Int> {
+  room = basin.right - basin.left
+  slack = room - widths.sum()
+  if slack >= 0 {
+    margin = min(slack / 2, 1)
+    return List.filled_by(widths.size, at => {
+      basin.left + widths[..at].sum() + if at < at_west_end { margin } else { slack - margin }
+    })
+  }
+
+  var lefts = List.filled(widths.size, 0), limit = room
+  step = max((room - widths[widths.size - 1]) / max(widths.size - 1, 1), 3)
+  for at in reverse 0..widths.size {
+    offset = max(min(limit, room - widths[at]), at * 2)
+    lefts[at] = basin.left + offset
+    limit = offset - step
+  }
+
+  lefts
+}

@@ -1,0 +1,41 @@
+import ./puzzles
+
+type Columns = Int where min_columns <= it <= 400
+type Rows = Int where min_rows <= it <= 120
+
+fn check_room(columns: Int, rows: Int) {
+  for setting in puzzles.settings {
+    canal = Canal.new(setting.plan)
+    layout = Layout.new(canal, columns, rows)
+    summit = layout.basins[canal.summit()]
+    expect layout.basins[0].left == 0 and layout.basins[canal.gate_count].right == columns
+
+    for at, pool in canal.pools {
+      basin = layout.basins[at]
+      expect layout.y_of(pool.low) <= basin.floor < rows * 2
+      if pool.kind is :pond {
+        expect summit.left < basin.left and basin.right < summit.right
+        expect summit.floor < layout.y_of(pool.high) < basin.floor
+      } else {
+        expect basin.right - basin.left >= lock_length * layout.boat_scale
+      }
+    }
+
+    for boat, left in layout.boat_columns(Position.new(canal)) {
+      basin = layout.basins[canal.origin(canal.boats[boat].heading)]
+      expect basin.left <= left and left + layout.boat_width(canal, boat) <= basin.right
+    }
+  }
+}
+
+test "every puzzle has room in the smallest picture" { check_room(min_columns, min_rows) }
+
+test "every puzzle has room at any size" (columns: Columns, rows: Rows) {
+  check_room(columns, rows)
+}
+
+test "boats lie in line if they fit, and are staggered if they don't" {
+  basin = Basin { left: 10, right: 30, floor: 0 }
+  expect moor(basin, [4, 8], 1) == [11, 21]
+  expect moor(basin, [12, 12, 12], 0) == [10, 14, 18]
+}
