@@ -16,6 +16,8 @@ pub data Layout {
   columns: Int,
   // One for each of the canal's pools.
   basins: List<Basin> = [],
+  reservoir: Basin = Basin { left: 0, right: 0, floor: 0 },
+  reservoir_top: Int = 0,
   gate_width: Int,
   // The columns that a boat takes for each unit of its length.
   boat_scale: Int,
@@ -45,6 +47,7 @@ pub fn Layout.new(canal: Canal, columns: Int, rows: Int) -> Layout {
 
   layout.add_reaches(canal, summit_depth: if spare_rows >= 8 { 4 } else { 2 })
   layout.add_ponds(canal)
+  layout.add_reservoir(canal, depth: 6 + spare_rows / 8 * 2)
   layout
 }
 
@@ -87,6 +90,25 @@ fn Layout.add_ponds(edit self, canal: Canal) {
     @basins.push(Basin { left, right: left + width, floor: @y_of(canal.pools[pond].low) })
     earlier.push(lock)
   }
+}
+
+// The reservoir is above the summit, clear of the boats there.
+fn Layout.add_reservoir(edit self, canal: Canal, depth: Int) {
+  summit = copy @basins[canal.summit()]
+  half_width = min((summit.right - summit.left) / 2, @columns / 6)
+  floor = @summit_y - @boat_height() - 2
+  @reservoir = Basin {
+    left: summit.middle() - half_width,
+    right: summit.middle() + half_width,
+    floor,
+  }
+
+  @reservoir_top = floor - depth
+}
+
+// The height of a cabin.
+pub fn Layout.boat_height(self) -> Int {
+  if @boat_scale >= 7 and @summit_y >= 20 { 4 } else { 2 }
 }
 
 pub fn Layout.boat_width(self, canal: Canal, boat: Size) -> Int {

@@ -9,6 +9,7 @@ fn check_room(columns: Int, rows: Int) {
     layout = Layout.new(canal, columns, rows)
     summit = layout.basins[canal.summit()]
     expect layout.basins[0].left == 0 and layout.basins[canal.gate_count].right == columns
+    expect layout.reservoir_top >= 2 and layout.reservoir.floor < layout.summit_y
 
     for at, pool in canal.pools {
       basin = layout.basins[at]

@@ -1,0 +1,218 @@
+// Draws a position as a side view of the canal, with each key beside the thing that it works.
+import ./canal { Canal }
+import ./canvas { Canvas, Paint, Rgb, paint, rgb }
+import ./keys
+import ./layout { Basin, Layout }
+import ./puzzles
+import ./rules { Position }
+import ./words
+
+const water = paint(:water, 0x1f62ad)
+const surface = paint(:water, 0x58a6e8)
+const earth = paint(:earth, 0x54402c)
+const masonry = paint(:stone, 0x6b6862)
+const lock_wall = paint(:air, 0x3a3330)
+const dry_mud = paint(:air, 0xa88a5c)
+const shut_gate = paint(:timber, 0xb0702c)
+const open_gate = paint(:air, 0x6e5238)
+const hull = paint(:timber, 0x14141c)
+const white_paint = paint(:timber, 0xf4efe0)
+
+const ink = rgb(0x14141c)
+const chalk = rgb(0xffffff)
+const shut_badge = rgb(0xffd75f)
+const open_badge = rgb(0x87e887)
+const paddle_badge = rgb(0x9fe0ff)
+const liveries = [rgb(0xc62f2f), rgb(0x177a48), rgb(0x7d3fb5), rgb(0xc25e00), rgb(0xb52a80)]
+
+// Everything that the parts of the picture are drawn from.
+type Stage { position: Position, canal: Canal, layout: Layout }
+
+pub fn draw(position: Position, columns: Size, rows: Size) -> Canvas {
+  canal = position.canal.value
+  stage = Stage { position, canal, layout: Layout.new(canal, columns, rows) }
+  var picture = Canvas.new(columns, rows)
+  picture.fill(0, 0, columns, rows * 2, paint(:air, 0xa8d4f0))
+  stage.draw_reservoir(edit picture)
+  for pool in 0..=canal.gate_count { stage.draw_reach(edit picture, pool) }
+  for paddle in canal.gate_count..canal.paddles.size { stage.draw_pond(edit picture, paddle) }
+  for gate in 0..canal.gate_count { stage.draw_gate(edit picture, gate) }
+  stage.draw_boats(edit picture)
+  stage.list_boats(edit picture)
+  picture
+}
+
+fn Stage.level(self, pool: Size) -> Int { @position.levels[pool] }
+fn Stage.surface_y(self, pool: Size) -> Int { @layout.y_of(@level(pool)) }
+fn Stage.brim_y(self, pool: Size) -> Int { @layout.y_of(@canal.pools[pool].high) }
+
+fn Stage.fill_with_water(self, edit picture: Canvas, basin: Basin, top: Int) {
+  if top >= basin.floor { return }
+  picture.fill(basin.left, top, basin.right, basin.floor, water)
+  picture.fill(basin.left, top, basin.right, top + 1, surface)
+}
+
+// The reservoir is a bowl on the hilltop, behind the summit. It's filled by volume, so its sides
+// show more mud as it goes down.
+fn Stage.draw_reservoir(self, edit picture: Canvas) {
+  bowl = @layout.reservoir
+  depth = bowl.floor - @layout.reservoir_top
+  rows = List.filled_by(depth, up => {
+    inset = (depth - 1 - up) * (bowl.right - bowl.left) / (depth * 4)
+    Basin { left: bowl.left + inset, right: bowl.right - inset, floor: bowl.floor - up }
+  })
+
+  area = rows.sum(row => row.right - row.left)
+  var wet = (area * @position.reservoir).ceil_div(puzzles.reservoir_capacity)
+  for row in rows {
+    y = row.floor - 1
+    picture.fill(row.left - 2, y, row.right + 2, y + 2, earth)
+  }
+
+  for row in rows {
+    width = min(wet, row.right - row.left)
+    left = row.middle() - width / 2
+    picture.fill(row.left, row.floor - 1, row.right, row.floor, dry_mud)
+    picture.fill(left, row.floor - 1, left + width, row.floor, water)
+    wet -= width
+  }
+
+  label = "Reservoir {words.volume(@position.reservoir)}"
+  picture.write_centered(bowl.middle(), @layout.reservoir_top / 2 - 1, label, ink)
+}
+
+// Draws a river, a lock or the summit, and the ground under it.
+fn Stage.draw_reach(self, edit picture: Canvas, pool: Size) {
+  basin = @layout.basins[pool]
+  kind = @canal.pools[pool].kind
+  if kind is :lock {
+    picture.fill(basin.left, @brim_y(pool) - 1, basin.right, basin.floor, lock_wall)
+  }
+
+  picture.fill(basin.left, basin.floor, basin.right, picture.height, earth)
+  if kind is not :river {
+    picture.fill(basin.left, basin.floor, basin.right, basin.floor + 2, masonry)
+  }
+
+  @fill_with_water(edit picture, basin, @surface_y(pool))
+
+  berths = if kind is :summit and @canal.berths is some(count) { ", {count} berths" } else { "" }
+  picture.write_centered(
+    basin.middle(),
+    basin.floor / 2,
+    "{words.metres(@level(pool))} m{berths}",
+    chalk,
+  )
+}
+
+fn Stage.draw_pond(self, edit picture: Canvas, paddle: Size) {
+  (lock, pond) = @canal.paddles[paddle]
+  basin = @layout.basins[pond]
+  label_row = basin.floor.ceil_div(2)
+
+  // The culvert runs from the pond's floor to the lock's wall.
+  wall = @layout.basins[lock]
+  (from, to) = if wall.right < basin.left {
+    (wall.right, basin.left)
+  } else {
+    (basin.right, wall.left)
+  }
+
+  picture.fill(basin.left - 1, @brim_y(pond), basin.right + 1, label_row * 2 + 2, masonry)
+  picture.fill(from, basin.floor - 1, to, basin.floor, lock_wall)
+  picture.fill(basin.left, @brim_y(pond), basin.right, basin.floor, lock_wall)
+  @fill_with_water(edit picture, basin, @surface_y(pond))
+
+  left = basin.middle() - 3
+  picture.write(left, label_row, "{keys.for_paddle(@canal, paddle)}", ink, paddle_badge)
+  picture.write(left + 1, label_row, " {words.metres(@level(pond))}", chalk)
+}
+
+// A gate stands on the floor of the higher pool. Its key is above it, and its paddle's is at the
+// foot of the wall below it.
+fn Stage.draw_gate(self, edit picture: Canvas, gate: Size) {
+  (west, east) = (@layout.basins[gate], @layout.basins[gate + 1])
+  (left, right) = (west.right, east.left)
+  (sill, foot) = (min(west.floor, east.floor), max(west.floor, east.floor))
+  top = min(@brim_y(gate), @brim_y(gate + 1)) - 2
+  picture.fill(left, sill, right, foot + 2, masonry)
+  picture.fill(left, foot + 2, right, picture.height, earth)
+
+  key = keys.for_gate(gate)
+  badge_row = top / 2 - 1
+  if @position.is_open[gate] {
+    // An open gate lies flat against the far wall, on its uphill side.
+    leaf = if gate < @canal.summit() { left } else { right - 3 }
+    picture.fill(leaf, top, leaf + 3, @surface_y(gate), open_gate)
+    @fill_with_water(edit picture, Basin { left, right, floor: sill }, @surface_y(gate))
+    picture.write(left - 1, badge_row, "/{key}/", ink, open_badge)
+  } else {
+    picture.fill(left, top, right, sill, shut_gate)
+    picture.fill(left - 1, top, right + 1, top + 1, white_paint)
+    picture.write(left - 1, badge_row, "[{key}]", ink, shut_badge)
+  }
+
+  picture.write(left - 1, foot / 2, "({keys.for_paddle(@canal, gate)})", ink, paddle_badge)
+}
+
+fn Stage.draw_boats(self, edit picture: Canvas) {
+  lefts = @layout.boat_columns(@position)
+
+  // A boat covers the ones to its left, whose numbers stay in sight.
+  for boat in List.filled_by(lefts.size, boat => boat).sorted_by(boat => lefts[boat]) {
+    @draw_boat(edit picture, boat, lefts[boat], @surface_y(@position.places[boat]))
+  }
+}
+
+fn Stage.draw_boat(self, edit picture: Canvas, boat: Size, left: Int, waterline: Int) {
+  width = @layout.boat_width(@canal, boat)
+  is_eastbound = @canal.boats[boat].heading is :east
+  livery = Paint { material: :timber, color: livery_of(boat) }
+  height = @layout.boat_height()
+  foredeck = 1 + width / 8
+  (cabin_left, cabin_right) = if is_eastbound {
+    (left, left + width - foredeck)
+  } else {
+    (left + foredeck, left + width)
+  }
+
+  picture.fill(left, waterline, left + width, waterline + 1, hull)
+  picture.dot(if is_eastbound { left + width - 1 } else { left }, waterline - 1, hull)
+  picture.fill(cabin_left, waterline - height, cabin_right, waterline, livery)
+  picture.fill(cabin_left, waterline - height - 1, cabin_right, waterline - height, white_paint)
+
+  row = (waterline - height / 2 - 1) / 2
+  for x in cabin_left + 3..cabin_right - 1 by 2 {
+    picture.dot(x, waterline - height / 2 - 1, paint(:timber, 0xffe9a0))
+  }
+
+  picture.write(
+    if is_eastbound { left } else { left + 1 },
+    row,
+    boat_tag(@canal, boat),
+    chalk,
+    livery.color,
+  )
+}
+
+fn livery_of(boat: Size) -> Rgb { liveries[boat % liveries.size] }
+
+fn boat_tag(canal: Canal, boat: Size) -> Text {
+  key = keys.for_boat(boat)
+  if canal.boats[boat].heading is :east { "{key}>" } else { "<{key}" }
+}
+
+// Boats can hide each other's lengths, so they're also listed in the sky over a river.
+fn Stage.list_boats(self, edit picture: Canvas) {
+  summit = @canal.summit()
+  width = 19
+  var next_row = [0, 0]
+  for number, boat in @canal.boats {
+    is_on_left = summit == @canal.gate_count or (summit != 0 and boat.heading is :east)
+    (side, column) = if is_on_left { (0, 1) } else { (1, picture.width - width) }
+    state = if @position.has_arrived(number) { "gone" } else { words.boat_length(boat.length) }
+    picture.write(column, next_row[side], boat_tag(@canal, number), chalk, livery_of(number))
+    picture.write(column + 3, next_row[side], "{boat.name.pad_end(10)}{state.pad_start(4)}", ink)
+    next_row[side] += 1
+  }
+}
