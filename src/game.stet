@@ -43,7 +43,8 @@ pub fn Game.undo(edit self) -> Bool {
   }
 
   :before(position, rest) = @history else return false
-  (@now, @history) = (position.value, rest.value)
+  @now = copy position.value
+  @history = copy rest.value
   true
 }
 

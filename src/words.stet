@@ -120,3 +120,21 @@ pub fn advise(move: Move, position: Position) -> Text {
 
   "Press {keys.for_move(canal, move)} to {purpose}."
 }
+
+// Three stars for the target, two for up to half as much again, and one for finishing.
+pub fn stars(used: Int, target: Int) -> Str {
+  if used <= target { "★★★" } else if used * 2 <= target * 3 { "★★☆" } else { "★☆☆" }
+}
+
+// Compares a finished puzzle's water with its target.
+pub fn verdict(used: Int, target: Int) -> Text {
+  comparison = if used > target {
+    "{volume(used - target)} over"
+  } else if used == target {
+    "exactly"
+  } else {
+    "{volume(target - used)} under"
+  }
+
+  "{stars(used, target)} All through! You used {volume(used)}, {comparison} the target of {volume(target)}. Press Enter to go on, or R to try again."
+}
