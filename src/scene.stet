@@ -1,10 +1,11 @@
 // Draws a position as a side view of the canal, with each key beside the thing that it works.
 import ./canal { Canal }
-import ./canvas { Canvas, Paint, Rgb, paint, rgb }
+import ./canvas { Canvas, Paint, Rgb, Share, paint, rgb, whole }
 import ./keys
 import ./layout { Basin, Layout }
 import ./puzzles
 import ./rules { Position }
+import ./scenery
 import ./words
 
 const water = paint(:water, 0x1f62ad)
@@ -16,6 +17,7 @@ const dry_mud = paint(:air, 0xa88a5c)
 const shut_gate = paint(:timber, 0xb0702c)
 const open_gate = paint(:air, 0x6e5238)
 const hull = paint(:timber, 0x14141c)
+const porthole = paint(:timber, 0xffc93d)
 const white_paint = paint(:timber, 0xf4efe0)
 
 const ink = rgb(0x14141c)
@@ -23,16 +25,16 @@ const chalk = rgb(0xffffff)
 const shut_badge = rgb(0xffd75f)
 const open_badge = rgb(0x87e887)
 const paddle_badge = rgb(0x9fe0ff)
-const liveries = [rgb(0xc62f2f), rgb(0x177a48), rgb(0x7d3fb5), rgb(0xc25e00), rgb(0xb52a80)]
+const liveries = [rgb(0xc62f2f), rgb(0x1c3480), rgb(0x7d3fb5), rgb(0xc25e00), rgb(0xb52a80)]
 
 // Everything that the parts of the picture are drawn from.
 type Stage { position: Position, canal: Canal, layout: Layout }
 
-pub fn draw(position: Position, columns: Size, rows: Size) -> Canvas {
+pub fn draw(position: Position, columns: Size, rows: Size, beat: Size = 0) -> Canvas {
   canal = position.canal.value
   stage = Stage { position, canal, layout: Layout.new(canal, columns, rows) }
   var picture = Canvas.new(columns, rows)
-  picture.fill(0, 0, columns, rows * 2, paint(:air, 0xa8d4f0))
+  scenery.draw(edit picture, canal, stage.layout, beat)
   stage.draw_reservoir(edit picture)
   for pool in 0..=canal.gate_count { stage.draw_reach(edit picture, pool) }
   for paddle in canal.gate_count..canal.paddles.size { stage.draw_pond(edit picture, paddle) }
@@ -70,10 +72,14 @@ fn Stage.draw_reservoir(self, edit picture: Canvas) {
   }
 
   for row in rows {
+    // A row that's partly full is partly blue.
     width = min(wet, row.right - row.left)
-    left = row.middle() - width / 2
-    picture.fill(row.left, row.floor - 1, row.right, row.floor, dry_mud)
-    picture.fill(left, row.floor - 1, left + width, row.floor, water)
+    color = dry_mud.color.toward(water.color, Share(width * whole / (row.right - row.left)))
+    picture.fill(row.left, row.floor - 1, row.right, row.floor, Paint {
+      material: if width > 0 { :water } else { :air },
+      color,
+    })
+
     wet -= width
   }
 
@@ -183,7 +189,7 @@ fn Stage.draw_boat(self, edit picture: Canvas, boat: Size, left: Int, waterline:
 
   row = (waterline - height / 2 - 1) / 2
   for x in cabin_left + 3..cabin_right - 1 by 2 {
-    picture.dot(x, waterline - height / 2 - 1, paint(:timber, 0xffe9a0))
+    picture.dot(x, waterline - height / 2 - 1, porthole)
   }
 
   picture.write(

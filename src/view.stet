@@ -2,6 +2,7 @@
 import extra/term_ui as ui
 import extra/tui { Style }
 import ./app { App, Sitting }
+import ./canal { Canal }
 import ./layout
 import ./puzzles
 import ./rules { Position }
@@ -55,9 +56,21 @@ fn key_line(entries: [(Str, Str)]) {
   ui.styled_text(runs, wraps: false)
 }
 
+// Fills the spare room with the canal. With too little room, it shows the top. That happens in the
+// list, and on any page for one pass while the layout settles.
+fn picture(position: Position) {
+  ui.canvas((edit frame) => {
+    (columns, rows) = (max(frame.columns, layout.min_columns), max(frame.rows, layout.min_rows))
+    scene.draw(position, columns, rows).show(edit frame)
+  })
+}
+
 fn list_page(edit app: App) {
   title_bar("Over the Canal Summit", "a lock keeper's dry summer")
-  ui.spacer()
+
+  preview = Position.new(Canal.new(puzzles.settings[app.selected].plan))
+  picture(preview)
+
   ui.label(list_row("", "", "", "Reservoir", "Your best"), style: muted, align: :center)
   for index, setting in puzzles.settings {
     is_selected = index == app.selected
@@ -78,7 +91,6 @@ fn list_page(edit app: App) {
     ui.label(row, style: Style { reverse: is_selected }, align: :center)
   }
 
-  ui.spacer()
   key_line([("↑ ↓", "choose"), ("Enter", "play"), ("Q", "quit")])
 
   if ui.is_pressed(:up) { app.move_selection(-1) }
@@ -114,7 +126,7 @@ fn show_sitting(sitting: Sitting, number: Int, has_lesson: Bool) {
     "Used {volume(now.water_used())}   Target {volume(puzzle.target)}",
   )
   if has_lesson { paragraph(puzzle.lesson, Style { italic: true }) }
-  ui.canvas((edit frame) => scene.draw(now, frame.columns, frame.rows).show(edit frame))
+  picture(now)
   ui.label(" {account(now)}", style: Style { color: :cyan })
 
   if sitting.notice.tone is :refusal {

@@ -88,3 +88,9 @@ test "a window that's too small says so, and the game is still there afterward" 
   player.session.resize((80, 22))
   expect player.types("").contains("locks +200")
 }
+
+test "the list shows the selected canal, and its reservoir" {
+  var player = Player.new(1, (80, 22))
+  expect player.types("q").contains("Reservoir 3,900 m³")
+  expect player.types("\x1b[A").contains("Reservoir 1,100 m³")
+}
