@@ -1,6 +1,7 @@
 // The state of the interface, and what the player can do to it. It knows nothing about the screen.
 import ./game { Game }
 import ./keys
+import ./motion { Motion }
 import ./puzzles { Puzzle }
 import ./rules { Move }
 import ./words
@@ -14,6 +15,8 @@ pub data Notice { tone: Tone, text: Text }
 pub type Sitting {
   pub readonly game: Game,
   pub readonly notice: Notice = Notice { tone: :plain, text: "" },
+  // The last change, for as long as the picture is still catching up with it.
+  pub readonly motion: Motion? = none,
   // The least water with which the player has finished.
   pub readonly best: Int? = none,
 }
@@ -42,6 +45,7 @@ fn Sitting.play(edit self, move: Move) {
   }
 
   @game.play(move) catch refusal { return @say(:refusal, words.explain(refusal, before)) }
+  @motion = Motion.of_move(before, move)
   @say(:plain, words.describe(move, before, @game.now))
   if @game.now.is_solved() {
     used = @game.now.water_used()
@@ -50,14 +54,19 @@ fn Sitting.play(edit self, move: Move) {
 }
 
 pub fn Sitting.undo(edit self) {
-  if @game.undo() { @say(:plain, "Undone.") } else { @say(:refusal, "There's nothing to undo.") }
+  if not @game.undo() { return @say(:refusal, "There's nothing to undo.") }
+  @motion = none
+  @say(:plain, "Undone.")
 }
 
 pub fn Sitting.restart(edit self) {
   if @game.now == @game.puzzle.start { return @say(:refusal, "This is the start already.") }
   @game.restart()
+  @motion = none
   @say(:plain, "Back to the start. U undoes that too.")
 }
+
+pub fn Sitting.next_frame(edit self) { @motion = (@motion else return).next_frame() }
 
 pub type Page = list | puzzle
 

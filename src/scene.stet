@@ -1,15 +1,17 @@
 // Draws a position as a side view of the canal, with each key beside the thing that it works.
 import ./canal { Canal }
-import ./canvas { Canvas, Paint, Rgb, Share, paint, rgb, whole }
+import ./canvas { Canvas, Paint, Rgb, Share, between, paint, rgb, whole }
 import ./keys
 import ./layout { Basin, Layout }
+import ./motion { Motion }
 import ./puzzles
-import ./rules { Position }
+import ./rules { Flow, Position }
 import ./scenery
 import ./words
 
 const water = paint(:water, 0x1f62ad)
 const surface = paint(:water, 0x58a6e8)
+const foam = paint(:water, 0xe4f4ff)
 const earth = paint(:earth, 0x54402c)
 const masonry = paint(:stone, 0x6b6862)
 const lock_wall = paint(:air, 0x3a3330)
@@ -27,24 +29,45 @@ const open_badge = rgb(0x87e887)
 const paddle_badge = rgb(0x9fe0ff)
 const liveries = [rgb(0xc62f2f), rgb(0x1c3480), rgb(0x7d3fb5), rgb(0xc25e00), rgb(0xb52a80)]
 
-// Everything that the parts of the picture are drawn from.
-type Stage { position: Position, canal: Canal, layout: Layout }
+// Everything that the parts of the picture are drawn from. Levels and boats are part of the way
+// from `before` to `position`.
+type Stage { before: Position, position: Position, progress: Share, canal: Canal, layout: Layout }
 
-pub fn draw(position: Position, columns: Size, rows: Size, beat: Size = 0) -> Canvas {
+pub fn draw(
+  position: Position,
+  columns: Size,
+  rows: Size,
+  motion: Motion? = none,
+  beat: Size = 0,
+) -> Canvas {
   canal = position.canal.value
-  stage = Stage { position, canal, layout: Layout.new(canal, columns, rows) }
+  stage = Stage {
+    before: motion?.before else position,
+    position,
+    progress: motion?.progress() else whole,
+    canal,
+    layout: Layout.new(canal, columns, rows),
+  }
+
   var picture = Canvas.new(columns, rows)
   scenery.draw(edit picture, canal, stage.layout, beat)
   stage.draw_reservoir(edit picture)
   for pool in 0..=canal.gate_count { stage.draw_reach(edit picture, pool) }
   for paddle in canal.gate_count..canal.paddles.size { stage.draw_pond(edit picture, paddle) }
   for gate in 0..canal.gate_count { stage.draw_gate(edit picture, gate) }
+  if motion is some(moving) and moving.flow is some(flow) {
+    stage.draw_flow(edit picture, flow, moving.frame)
+  }
+
   stage.draw_boats(edit picture)
   stage.list_boats(edit picture)
   picture
 }
 
-fn Stage.level(self, pool: Size) -> Int { @position.levels[pool] }
+fn Stage.level(self, pool: Size) -> Int {
+  between(@before.levels[pool], @position.levels[pool], @progress)
+}
+
 fn Stage.surface_y(self, pool: Size) -> Int { @layout.y_of(@level(pool)) }
 fn Stage.brim_y(self, pool: Size) -> Int { @layout.y_of(@canal.pools[pool].high) }
 
@@ -65,7 +88,8 @@ fn Stage.draw_reservoir(self, edit picture: Canvas) {
   })
 
   area = rows.sum(row => row.right - row.left)
-  var wet = (area * @position.reservoir).ceil_div(puzzles.reservoir_capacity)
+  held = between(@before.reservoir, @position.reservoir, @progress)
+  var wet = (area * held).ceil_div(puzzles.reservoir_capacity)
   for row in rows {
     y = row.floor - 1
     picture.fill(row.left - 2, y, row.right + 2, y + 2, earth)
@@ -83,7 +107,7 @@ fn Stage.draw_reservoir(self, edit picture: Canvas) {
     wet -= width
   }
 
-  label = "Reservoir {words.volume(@position.reservoir)}"
+  label = "Reservoir {words.volume(held)}"
   picture.write_centered(bowl.middle(), @layout.reservoir_top / 2 - 1, label, ink)
 }
 
@@ -161,8 +185,34 @@ fn Stage.draw_gate(self, edit picture: Canvas, gate: Size) {
   picture.write(left - 1, foot / 2, "({keys.for_paddle(@canal, gate)})", ink, paddle_badge)
 }
 
+// Water boils up where it enters the lower pool, and pours down the feeder if the reservoir gives
+// it.
+fn Stage.draw_flow(self, edit picture: Canvas, flow: Flow, frame: Size) {
+  (source, basin) = (@layout.basins[flow.from], @layout.basins[flow.to])
+  inlet = if source.middle() < basin.middle() { basin.left } else { basin.right - 5 }
+  for y in @surface_y(flow.to)..basin.floor {
+    for x in inlet..inlet + 5 {
+      if (x * 3 + y * 5 + frame * 2) % 7 == 0 { picture.dot(x, y, foam) }
+    }
+  }
+
+  if @canal.pools[flow.from].kind is :summit {
+    x = @layout.reservoir.middle()
+    for y in @layout.reservoir.floor..@layout.summit_y {
+      picture.fill(
+        x - 1,
+        y,
+        x + 1,
+        y + 1,
+        if (y - frame).floor_mod(3) == 0 { foam } else { surface },
+      )
+    }
+  }
+}
+
 fn Stage.draw_boats(self, edit picture: Canvas) {
-  lefts = @layout.boat_columns(@position)
+  (from, to) = (@layout.boat_columns(@before), @layout.boat_columns(@position))
+  lefts = List.filled_by(to.size, boat => between(from[boat], to[boat], @progress))
 
   // A boat covers the ones to its left, whose numbers stay in sight.
   for boat in List.filled_by(lefts.size, boat => boat).sorted_by(boat => lefts[boat]) {

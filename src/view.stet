@@ -4,6 +4,7 @@ import extra/tui { Style }
 import ./app { App, Sitting }
 import ./canal { Canal }
 import ./layout
+import ./motion
 import ./puzzles
 import ./rules { Position }
 import ./scene
@@ -13,6 +14,9 @@ import ./words { volume }
 const text_rows = 5
 const lesson_rows = 2
 const min_rows = layout.min_rows + text_rows
+
+// How often the clouds move.
+const beat_time = 500ms
 
 const bar = Style { color: :numbered(231), background: :numbered(24), bold: true }
 const muted = Style { dim: true }
@@ -58,10 +62,12 @@ fn key_line(entries: [(Str, Str)]) {
 
 // Fills the spare room with the canal. With too little room, it shows the top. That happens in the
 // list, and on any page for one pass while the layout settles.
-fn picture(position: Position) {
+fn picture(position: Position, moving: motion.Motion? = none) {
+  _ = ui.every("clouds", beat_time)
+  beat = Size(ui.elapsed().ms() / beat_time.ms())
   ui.canvas((edit frame) => {
     (columns, rows) = (max(frame.columns, layout.min_columns), max(frame.rows, layout.min_rows))
-    scene.draw(position, columns, rows).show(edit frame)
+    scene.draw(position, columns, rows, moving, beat).show(edit frame)
   })
 }
 
@@ -107,6 +113,10 @@ fn puzzle_page(edit app: App, rows: Size) {
   show_sitting(app.sitting(), app.selected + 1, has_lesson: rows >= min_rows + lesson_rows)
   key_line([("U", "undo"), ("R", "restart"), ("Q", "puzzles")])
 
+  if app.sitting().motion is not none and ui.every("frame", motion.frame_time) {
+    app.sitting().next_frame()
+  }
+
   if is_letter_pressed('u') or ui.is_pressed(:backspace) { app.sitting().undo() }
   if is_letter_pressed('r') { app.sitting().restart() }
   if is_letter_pressed('q') or ui.is_pressed(:escape) { app.show_list() }
@@ -126,7 +136,7 @@ fn show_sitting(sitting: Sitting, number: Int, has_lesson: Bool) {
     "Used {volume(now.water_used())}   Target {volume(puzzle.target)}",
   )
   if has_lesson { paragraph(puzzle.lesson, Style { italic: true }) }
-  picture(now)
+  picture(now, sitting.motion)
   ui.label(" {account(now)}", style: Style { color: :cyan })
 
   if sitting.notice.tone is :refusal {

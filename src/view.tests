@@ -18,6 +18,16 @@ fn Player.types(edit self, typed: Str) -> Text {
   @session.render((edit provider) => with ui.View = edit provider { show(edit @app) }).text()
 }
 
+// Returns the text on the screen after this many frames.
+fn Player.waits(edit self, frames: Size) -> Text {
+  for _ in 0..frames {
+    @session.advance(motion.frame_time)
+    _ = @types("")
+  }
+
+  @types("")
+}
+
 test "the first puzzle is played, undone and finished" {
   var player = Player.new(1)
   expect player.types("").contains("Used 0 m³   Target 200 m³")
@@ -93,4 +103,12 @@ test "the list shows the selected canal, and its reservoir" {
   var player = Player.new(1, (80, 22))
   expect player.types("q").contains("Reservoir 3,900 m³")
   expect player.types("\x1b[A").contains("Reservoir 1,100 m³")
+}
+
+test "a lock fills over several frames, and the next key doesn't have to wait" {
+  var player = Player.new(1)
+  expect player.types("x").count("2.00 m") == 1
+  expect player.waits(9).contains("1.50 m")
+  expect player.waits(9).count("2.00 m") == 2 and player.app.sitting().motion is none
+  expect player.types("za").contains("Gate A swings open.")
 }
