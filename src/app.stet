@@ -4,9 +4,10 @@ import ./keys
 import ./motion { Motion }
 import ./puzzles { Puzzle }
 import ./rules { Move }
+import ./solver
 import ./words
 
-pub type Tone = plain | refusal
+pub type Tone = welcome | plain | hint | refusal
 
 // What the player was last told.
 pub data Notice { tone: Tone, text: Text }
@@ -14,15 +15,24 @@ pub data Notice { tone: Tone, text: Text }
 // A puzzle that has been opened. It's kept as it was left until the program ends.
 pub type Sitting {
   pub readonly game: Game,
-  pub readonly notice: Notice = Notice { tone: :plain, text: "" },
+  pub readonly notice: Notice,
+  // Whether a hint follows every move.
+  is_coached: Bool,
   // The last change, for as long as the picture is still catching up with it.
   pub readonly motion: Motion? = none,
   // The least water with which the player has finished.
   pub readonly best: Int? = none,
 }
 
-pub fn Sitting.new(setting: puzzles.Setting) -> Sitting {
-  Sitting { game: Game.new(Frozen.of(Puzzle.new(setting))) }
+pub fn Sitting.new(take puzzle: Frozen<Puzzle>, is_coached: Bool = false) -> Sitting {
+  var sitting = Sitting {
+    game: Game.new(puzzle),
+    notice: Notice { tone: :welcome, text: words.welcome },
+    is_coached,
+  }
+
+  sitting.coach()
+  sitting
 }
 
 fn Sitting.say(edit self, tone: Tone, text: Str) { @notice = Notice { tone, text } }
@@ -47,6 +57,7 @@ fn Sitting.play(edit self, move: Move) {
   @game.play(move) catch refusal { return @say(:refusal, words.explain(refusal, before)) }
   @motion = Motion.of_move(before, move)
   @say(:plain, words.describe(move, before, @game.now))
+  @coach()
   if @game.now.is_solved() {
     used = @game.now.water_used()
     @best = min(@best else used, used)
@@ -57,6 +68,7 @@ pub fn Sitting.undo(edit self) {
   if not @game.undo() { return @say(:refusal, "There's nothing to undo.") }
   @motion = none
   @say(:plain, "Undone.")
+  @coach()
 }
 
 pub fn Sitting.restart(edit self) {
@@ -64,11 +76,28 @@ pub fn Sitting.restart(edit self) {
   @game.restart()
   @motion = none
   @say(:plain, "Back to the start. U undoes that too.")
+  @coach()
+}
+
+pub fn Sitting.hint(edit self) { @say(:hint, @hint_text()) }
+
+fn Sitting.coach(edit self) {
+  if @is_coached and not @game.now.is_solved() { @notice.text.add(" {@hint_text()}") }
+}
+
+// Gives the next move of the best way on from here, and says if that misses the target.
+fn Sitting.hint_text(self) -> Text {
+  route = solver.best_route(@game.now)
+    else return "There's no way to finish from here. Undo with U, or restart with R."
+  move = route.moves.first() else return "Every boat is through."
+  advice = words.advise(move, @game.now)
+  if route.water <= @game.puzzle.target { return advice }
+  "{advice} At best you'll use {words.volume(route.water)}, so undo to meet the target."
 }
 
 pub fn Sitting.next_frame(edit self) { @motion = (@motion else return).next_frame() }
 
-pub type Page = list | puzzle
+pub type Page = list | puzzle | help
 
 pub type App {
   pub readonly page: Page = :list,
@@ -86,13 +115,15 @@ pub fn App.move_selection(edit self, step: Int) {
 
 pub fn App.open_selected(edit self) {
   if @sittings[@selected] is none {
-    @sittings[@selected] = Sitting.new(puzzles.settings[@selected])
+    puzzle = Frozen.of(Puzzle.new(puzzles.settings[@selected]))
+    @sittings[@selected] = Sitting.new(puzzle, is_coached: @selected == 0)
   }
 
   @page = :puzzle
 }
 
 pub fn App.show_list(edit self) { @page = :list }
+pub fn App.show_help(edit self) { @page = :help }
 
 // Goes on to the next puzzle, or to the list after the last one.
 pub fn App.open_next(edit self) {

@@ -32,6 +32,7 @@ pub fn show(edit app: App) {
     } else {
       match app.page {
         :list => list_page(edit app)
+        :help => help_page(edit app)
         :puzzle => puzzle_page(edit app, rows)
       }
     }
@@ -111,19 +112,56 @@ fn list_row(number: Str, name: Str, date: Str, gauge: Str, best: Str) -> Text {
 
 fn puzzle_page(edit app: App, rows: Size) {
   show_sitting(app.sitting(), app.selected + 1, has_lesson: rows >= min_rows + lesson_rows)
-  key_line([("U", "undo"), ("R", "restart"), ("Q", "puzzles")])
+  key_line([("U", "undo"), ("R", "restart"), ("H", "hint"), ("?", "help"), ("Q", "puzzles")])
 
   if app.sitting().motion is not none and ui.every("frame", motion.frame_time) {
     app.sitting().next_frame()
   }
 
   if is_letter_pressed('u') or ui.is_pressed(:backspace) { app.sitting().undo() }
+  if is_letter_pressed('h') { app.sitting().hint() }
+  if ui.is_pressed(:char('?')) { app.show_help() }
   if is_letter_pressed('r') { app.sitting().restart() }
   if is_letter_pressed('q') or ui.is_pressed(:escape) { app.show_list() }
   if app.sitting().game.now.is_solved() and ui.is_pressed(:enter) { app.open_next() }
   ui.on_event(event => {
     :key(:char(key), :plain) = event else return false
     app.sitting().press(key)
+    true
+  })
+}
+
+const help = """
+  Pass every boat to the far end, and draw as little as you can from the
+  reservoir. Each key is shown in the picture, beside the thing that it works.
+
+    A S D F G   Open or shut a gate. The levels on both sides have to match.
+    Z X C V B   Raise that gate's paddle. Water runs from the higher side to
+                the lower, and the paddle drops when it stops.
+    J K         Raise the paddle between a lock and its side pond.
+    1 to 5      Move a boat forward through the next gate.
+
+  A lock's gates have to be shut before its level can change. Boats going the
+  same way can share its 21 m. The reservoir keeps the summit full, and what
+  reaches a river is gone. A centimetre in a lock or a pond is 1 m³, and the
+  line under the picture says where the reservoir's water is now.
+  """
+
+fn help_page(edit app: App) {
+  title_bar("How to keep a lock", "")
+  ui.column(height: :fill, gap: 1, padding: (1, 1), () => {
+    ui.text(help)
+    ui.text(app.sitting().game.puzzle.lesson, style: Style { italic: true })
+  })
+
+  key_line([("Any key", "back to the canal")])
+  on_any_key(() => app.open_selected())
+}
+
+fn on_any_key(handle: fn()) {
+  ui.on_event(event => {
+    if event is not :key(_, :plain) { return false }
+    handle()
     true
   })
 }
@@ -143,6 +181,10 @@ fn show_sitting(sitting: Sitting, number: Int, has_lesson: Bool) {
     paragraph(sitting.notice.text, Style { color: :red, bold: true })
   } else if now.is_solved() {
     paragraph(words.verdict(now.water_used(), puzzle.target), Style { color: :green, bold: true })
+  } else if sitting.notice.tone is :hint {
+    paragraph(sitting.notice.text, Style { color: :yellow })
+  } else if sitting.notice.tone is :welcome and not has_lesson {
+    paragraph(puzzle.lesson, Style { italic: true })
   } else {
     paragraph(sitting.notice.text, Style {})
   }

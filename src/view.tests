@@ -112,3 +112,39 @@ test "a lock fills over several frames, and the next key doesn't have to wait" {
   expect player.waits(9).count("2.00 m") == 2 and player.app.sitting().motion is none
   expect player.types("za").contains("Gate A swings open.")
 }
+
+test "the first puzzle coaches each move, and later ones give a hint when asked" {
+  var player = Player.new(1)
+  expect player.types("").contains("Press A to open the gate.")
+  expect player.types("a").contains("Gate A swings open. Press 1 to move Heron on.")
+
+  player = Player.new(3)
+  expect not player.types("s").contains("Press")
+  expect player.types("h").contains("Press 3 to move Mabel on.")
+  expect player.types("szxzh").contains("At best you'll use 780 m³")
+}
+
+test "following the hints meets the target" {
+  for number in 1..=9 {
+    var player = Player.new(number)
+    for _ in 0..player.app.sitting().game.puzzle.route.size {
+      _ = player.types("h")
+      _ = player.types(copy player.app.sitting().notice.text["Press ".size..][..1])
+    }
+
+    expect player.types("").contains("exactly the target")
+  }
+}
+
+test "a hint says when the boats are stuck" {
+  var player = Player.new(8)
+  expect player.types("a3ad1h").contains("There's no way to finish from here.")
+}
+
+test "the help fits the smallest window, with the puzzle's lesson" {
+  var player = Player.new(8, (80, 22))
+  expect player.types("").contains("In a staircase")
+  screen = player.types("?")
+  expect screen.contains("How to keep a lock") and screen.contains("should go last.")
+  expect player.types("x").contains("locks 0, rivers 0")
+}
