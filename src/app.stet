@@ -97,10 +97,23 @@ fn Sitting.hint_text(self) -> Text {
 
 pub fn Sitting.next_frame(edit self) { @motion = (@motion else return).next_frame() }
 
-pub type Page = list | puzzle | help
+// The program playing its own route to the target, by pressing the keys that a player would. It has
+// a sitting of its own, so it leaves the player's game and results alone.
+pub type Demonstration { pub sitting: Sitting, played: Size = 0 }
+
+pub fn Demonstration.play_next(edit self) {
+  puzzle = copy @sitting.game.puzzle
+  move = puzzle.route.get(@played) else return
+  key = keys.for_move(puzzle.start.canal.value, move)
+  @sitting.press(key)
+  @sitting.notice.text.insert(0, "Key {key}. ")
+  @played += 1
+}
+
+pub type Page = list | puzzle | help | demonstration(Demonstration)
 
 pub type App {
-  pub readonly page: Page = :list,
+  pub page: Page = :list,
   pub readonly selected: Size = 0,
   // One for each puzzle. Opening a puzzle solves it, so that waits until it's wanted.
   pub readonly sittings: List<Sitting?>,
@@ -124,6 +137,10 @@ pub fn App.open_selected(edit self) {
 
 pub fn App.show_list(edit self) { @page = :list }
 pub fn App.show_help(edit self) { @page = :help }
+
+pub fn App.show_demonstration(edit self) {
+  @page = :demonstration(Demonstration { sitting: Sitting.new(@sitting().game.puzzle) })
+}
 
 // Goes on to the next puzzle, or to the list after the last one.
 pub fn App.open_next(edit self) {

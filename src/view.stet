@@ -18,6 +18,9 @@ const min_rows = layout.min_rows + text_rows
 // How often the clouds move.
 const beat_time = 500ms
 
+// The pause between a demonstration's moves.
+const pause_time = 600ms
+
 const bar = Style { color: :numbered(231), background: :numbered(24), bold: true }
 const muted = Style { dim: true }
 
@@ -33,6 +36,7 @@ pub fn show(edit app: App) {
       match app.page {
         :list => list_page(edit app)
         :help => help_page(edit app)
+        :demonstration(_) => demonstration_page(edit app, rows)
         :puzzle => puzzle_page(edit app, rows)
       }
     }
@@ -111,16 +115,22 @@ fn list_row(number: Str, name: Str, date: Str, gauge: Str, best: Str) -> Text {
 }
 
 fn puzzle_page(edit app: App, rows: Size) {
-  show_sitting(app.sitting(), app.selected + 1, has_lesson: rows >= min_rows + lesson_rows)
-  key_line([("U", "undo"), ("R", "restart"), ("H", "hint"), ("?", "help"), ("Q", "puzzles")])
+  verdict = words.verdict(app.sitting().game.now.water_used(), app.sitting().game.puzzle.target)
+  show_sitting(app.sitting(), app.selected + 1, rows, ending: verdict)
+  key_line([
+    ("U", "undo"),
+    ("R", "restart"),
+    ("H", "hint"),
+    ("W", "watch the target met"),
+    ("?", "help"),
+    ("Q", "puzzles"),
+  ])
 
-  if app.sitting().motion is not none and ui.every("frame", motion.frame_time) {
-    app.sitting().next_frame()
-  }
-
+  animate(edit app.sitting())
   if is_letter_pressed('u') or ui.is_pressed(:backspace) { app.sitting().undo() }
   if is_letter_pressed('h') { app.sitting().hint() }
   if ui.is_pressed(:char('?')) { app.show_help() }
+  if is_letter_pressed('w') { app.show_demonstration() }
   if is_letter_pressed('r') { app.sitting().restart() }
   if is_letter_pressed('q') or ui.is_pressed(:escape) { app.show_list() }
   if app.sitting().game.now.is_solved() and ui.is_pressed(:enter) { app.open_next() }
@@ -129,6 +139,21 @@ fn puzzle_page(edit app: App, rows: Size) {
     app.sitting().press(key)
     true
   })
+}
+
+fn animate(edit sitting: Sitting) {
+  if sitting.motion is not none and ui.every("frame", motion.frame_time) { sitting.next_frame() }
+}
+
+fn demonstration_page(edit app: App, rows: Size) {
+  if edit app.page is :demonstration(shown) {
+    show_sitting(shown.sitting, app.selected + 1, rows, ending: "That's how the target is met.")
+    animate(edit shown.sitting)
+    if shown.sitting.motion is none and ui.every("move", pause_time) { shown.play_next() }
+  }
+
+  key_line([("Watching the old keeper.", ""), ("Any key", "back to your own game")])
+  on_any_key(() => app.open_selected())
 }
 
 const help = """
@@ -166,7 +191,9 @@ fn on_any_key(handle: fn()) {
   })
 }
 
-fn show_sitting(sitting: Sitting, number: Int, has_lesson: Bool) {
+// `ending` is what to say if every boat is through.
+fn show_sitting(sitting: Sitting, number: Int, rows: Size, ending: Str) {
+  has_lesson = rows >= min_rows + lesson_rows
   puzzle = sitting.game.puzzle
   now = sitting.game.now
   title_bar(
@@ -180,7 +207,7 @@ fn show_sitting(sitting: Sitting, number: Int, has_lesson: Bool) {
   if sitting.notice.tone is :refusal {
     paragraph(sitting.notice.text, Style { color: :red, bold: true })
   } else if now.is_solved() {
-    paragraph(words.verdict(now.water_used(), puzzle.target), Style { color: :green, bold: true })
+    paragraph(ending, Style { color: :green, bold: true })
   } else if sitting.notice.tone is :hint {
     paragraph(sitting.notice.text, Style { color: :yellow })
   } else if sitting.notice.tone is :welcome and not has_lesson {

@@ -148,3 +148,34 @@ test "the help fits the smallest window, with the puzzle's lesson" {
   expect screen.contains("How to keep a lock") and screen.contains("should go last.")
   expect player.types("x").contains("locks 0, rivers 0")
 }
+
+test "watching the target met leaves the player's game and results alone" {
+  var player = Player.new(2)
+  expect player.types("zxw").contains("Used 0 m³")
+  expect player.waits(16).contains("Key Z. 240 m³ runs from the reservoir")
+  screen = player.waits(400)
+  expect screen.contains("Used 480 m³") and screen.contains("That's how the target is met.")
+  expect player.types("z").contains("locks 0, rivers +240")
+  expect not player.types("q").contains("★")
+}
+
+// The last puzzle is left out only because each hint in it takes a moment.
+type Number = Size where 1 <= it <= 11
+type Columns = Int where 0 <= it <= 140
+type Rows = Int where 0 <= it <= 40
+type Step = key(u8) | wait | resize(Columns, Rows)
+
+test "no keys, waits or window sizes make it panic" (number: Number, steps: [Step; 40]) {
+  typed = "asdfgzxcvbjk12345asdfzxcv12urhw?\r".char_list()
+  var player = Player.new(number)
+  for step in steps {
+    match step {
+      :key(choice) => _ = player.types("{typed[choice % typed.size]}")
+      :wait => _ = player.waits(3)
+      :resize(columns, rows) => player.session.resize((columns, rows))
+    }
+  }
+
+  player.session.resize((80, 24))
+  expect not player.types("").contains("…") and not player.session.has_quit()
+}
