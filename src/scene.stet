@@ -14,7 +14,7 @@ const surface = paint(:water, 0x58a6e8)
 const foam = paint(:water, 0xe4f4ff)
 const earth = paint(:earth, 0x54402c)
 const masonry = paint(:stone, 0x6b6862)
-const lock_wall = paint(:air, 0x3a3330)
+const lock_wall = paint(:air, 0x4a403a)
 const dry_mud = paint(:air, 0xa88a5c)
 const shut_gate = paint(:timber, 0xb0702c)
 const open_gate = paint(:air, 0x6e5238)

@@ -3,6 +3,7 @@ import extra/term_ui as ui
 import extra/tui { Style }
 import ./app { App, Sitting }
 import ./canal { Canal }
+import ./game { Game }
 import ./layout
 import ./motion
 import ./puzzles
@@ -126,6 +127,10 @@ fn puzzle_page(edit app: App, rows: Size) {
     ("Q", "puzzles"),
   ])
 
+  if app.sitting().game.now.is_solved() and app.sitting().motion is none {
+    result_board(app.sitting().game, is_last: app.selected + 1 == puzzles.settings.size)
+  }
+
   animate(edit app.sitting())
   if is_letter_pressed('u') or ui.is_pressed(:backspace) { app.sitting().undo() }
   if is_letter_pressed('h') { app.sitting().hint() }
@@ -141,6 +146,26 @@ fn puzzle_page(edit app: App, rows: Size) {
   })
 }
 
+// Sets the water that was used beside the target, once the last boat is out of sight.
+fn result_board(finished: Game, is_last: Bool) {
+  (used, target) = (finished.now.water_used(), finished.puzzle.target)
+  ui.overlay(:center, width: :fixed(48), () => ui.panel("All through", padding: (2, 1), () => {
+    ui.label(words.stars(used, target), style: Style { color: :yellow, bold: true }, align: :center)
+    ui.label("")
+    for (title, amount) in [("You used", used), ("Target", target)] {
+      ui.row(gap: 1, () => {
+        ui.label("{title.pad_end(8)} {volume(amount).pad_start(8)}")
+        ui.label("█".repeat(amount * 24 / max(used, target)), style: Style { color: :blue })
+      })
+    }
+
+    if is_last {
+      ui.label("")
+      ui.label("That night, at last, it rains.", style: Style { italic: true }, align: :center)
+    }
+  }))
+}
+
 fn animate(edit sitting: Sitting) {
   if sitting.motion is not none and ui.every("frame", motion.frame_time) { sitting.next_frame() }
 }
@@ -152,7 +177,7 @@ fn demonstration_page(edit app: App, rows: Size) {
     if shown.sitting.motion is none and ui.every("move", pause_time) { shown.play_next() }
   }
 
-  key_line([("Watching the old keeper.", ""), ("Any key", "back to your own game")])
+  key_line([("Watching the old keeper.", ""), ("Any key", "goes back to your own game")])
   on_any_key(() => app.open_selected())
 }
 
@@ -179,7 +204,7 @@ fn help_page(edit app: App) {
     ui.text(app.sitting().game.puzzle.lesson, style: Style { italic: true })
   })
 
-  key_line([("Any key", "back to the canal")])
+  key_line([("Any key", "goes back to the canal")])
   on_any_key(() => app.open_selected())
 }
 

@@ -179,3 +179,16 @@ test "no keys, waits or window sizes make it panic" (number: Number, steps: [Ste
   player.session.resize((80, 24))
   expect not player.types("").contains("…") and not player.session.has_quit()
 }
+
+test "a board compares the water with the target, and undo takes it away" {
+  var player = Player.new(1)
+  _ = player.types("xza1axs1")
+  screen = player.waits(12)
+  expect screen.contains("You used   400 m³ {"█".repeat(24)} ")
+  expect screen.contains("Target     200 m³ {"█".repeat(12)} ")
+  expect not player.types("u").contains("All through")
+  _ = player.types("1")
+  _ = player.waits(12)
+  expect player.types("\r").contains("2. Miller's Drop")
+  expect player.types("z").contains("Used 240 m³")
+}
