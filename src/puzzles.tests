@@ -1,3 +1,7 @@
+import random
+import ./keys
+import ./words
+
 fn least_water(plan: Plan) -> Int? { solver.best_route(Position.new(Canal.new(plan)))?.water }
 
 fn plan_of(name: Str) -> Plan {
@@ -44,4 +48,46 @@ test "a puzzle's target needs what the puzzle teaches" {
   expect least_water(Plan { ..turns, boats: copy turns.boats[2..] }) == 260
 
   expect least_water(Plan { ..plan_of("Narrow Neck"), berths: none }) == 500
+}
+
+// What must be true after any moves. The limits here are taken from the game's help.
+fn check_position(position: Position) {
+  canal = position.canal.value
+  expect position.water_used()
+    == position.gain_in(:lock) + position.gain_in(:pond) + position.in_rivers
+
+  for at, pool in canal.pools {
+    var here = List<Boat>()
+    for boat, place in position.places {
+      if place == at { here.push(canal.boats[boat]) }
+    }
+
+    match pool.kind {
+      :lock => expect here.sum(boat => boat.length * 7) <= 21
+        and here.all(boat => boat.heading == here[0].heading)
+      :summit => if canal.berths is some(berths) { expect here.size <= berths }
+      :pond => expect here.is_empty()
+      :river => {}
+    }
+  }
+}
+
+type Number = Size where it < 12
+
+test "in random play nowhere is overcrowded, the account adds up and refusals are explained" (
+  number: Number,
+  seed: u64,
+) {
+  var position = Position.new(Canal.new(settings[number].plan)), rng = random.new(seed)
+  typed = "asdfgzxcvbjk1234512345".char_list()
+  for _ in 0..1000 {
+    move = keys.move_for(position.canal.value, typed[rng.below(typed.size)]) else continue
+    position.play(move) catch refusal {
+      // It has to fit in two rows of the smallest window.
+      text = words.explain(refusal, position)
+      expect text.ends_with(".") and text.char_count() <= 145
+    }
+
+    check_position(position)
+  }
 }

@@ -59,3 +59,6 @@ test "advice names the key" {
   expect advise(:boat(2), position) == "Press 3 to move Coot on."
   expect advise(:paddle(2), position) == "Press J to let water from the lock into pond J."
 }
+
+expect stars(200, 200) == "★★★" and stars(201, 200) == "★★☆"
+expect stars(300, 200) == "★★☆" and stars(301, 200) == "★☆☆"
