@@ -20,7 +20,8 @@ It needs a window of at least 80 by 22, and looks best with 256 colors or more. 
 The picture shows each key beside what it works. To solve the first puzzle, press Enter and then type `a1axs1`.
 
 ## What's proved
-- A lock or a pond only rises by taking water from a higher neighbor, only falls by giving it to a lower one, and never passes that neighbor's level. Water never returns to the reservoir or leaves a river.
+- A lock or a pond only rises when a paddle joins it to higher water, only falls when a paddle joins it to lower water, and never passes that water's level.
+- The reservoir only goes down when a paddle at the summit is raised. Water never returns to it, or leaves a river.
 - The water in the reservoir, the locks, the ponds and the rivers always adds up to what there was at the start.
 - A gate moves exactly when its two levels match, and they go on matching while it's open.
 - A boat only moves when it's asked to, one step forward, through an open gate.
@@ -28,7 +29,7 @@ The picture shows each key beside what it works. To solve the first puzzle, pres
 - Undo restores the game exactly as it was before the last move or restart, history included.
 
 ## What's checked as it runs
-Opening a puzzle solves it. The route is then played from the start by the function that plays your moves, and the water that it draws becomes the target. It's proved that no puzzle gets a target any other way.
+Opening a puzzle solves it. The route is then played from the start by the function that plays your moves, and the water that it draws becomes the target. It's proved that no puzzle gets a target any other way. The replay itself is only tested.
 
 ## What's only tested
 - All twelve puzzles have a route, and typing its keys meets the target.

@@ -100,6 +100,12 @@ pub fn Position.play(edit self, move: Move) fails Refusal {
   claim @reservoir <= old @reservoir and @in_rivers >= old @in_rivers
   claim move is :paddle(_) or (@levels == old @levels and @reservoir == old @reservoir)
 
+  // The reservoir only gives water to a paddle at the summit.
+  claim @reservoir == old @reservoir
+    or (move is :paddle(paddle)
+      and (@canal.pools[@canal.paddles[paddle].0].kind is :summit
+        or @canal.pools[@canal.paddles[paddle].1].kind is :summit))
+
   // A pool only rises by taking water through the paddle from one that was higher, and never rises
   // above that one.
   claim if move is :paddle(paddle) {
