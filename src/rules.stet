@@ -128,17 +128,20 @@ pub fn Position.play(edit self, move: Move) fails Refusal {
     }
   }
 
-  // A gate moves exactly when the levels match.
-  claim if move is :gate(gate) {
-    succeeds == ((old @levels)[gate] == (old @levels)[gate + 1])
-      and succeeds == (@is_open[gate] != (old @is_open)[gate])
+  // A gate's move is allowed exactly when the levels match.
+  claim if move is :gate(gate) { succeeds == ((old @levels)[gate] == (old @levels)[gate + 1]) }
+
+  // A gate swings when its own move is allowed, and at no other time.
+  claim every gate in 0..@is_open.size {
+    (@is_open[gate] != (old @is_open)[gate]) == (succeeds and move == :gate(gate))
   }
 
-  // A boat only moves when it's asked to, and then by one pool, through an open gate.
+  // A boat only moves when it's asked to, and then by one pool, through a gate that was already
+  // open.
   claim every boat in 0..@places.size {
     if succeeds and move == :boat(boat) {
       @places[boat] == (old @places)[boat] + @canal.boats[boat].heading.step
-        and @is_open[min(@places[boat], (old @places)[boat])]
+        and (old @is_open)[min(@places[boat], (old @places)[boat])]
     } else {
       @places[boat] == (old @places)[boat]
     }
