@@ -10,8 +10,10 @@ pub type Kind = river | lock | summit | pond
 // to the river. A river and the summit have a single level.
 pub data Pool { kind: Kind, low: Int, high: Int, start: Int } where low <= start <= high
 
+pub type Rise = Int where it > 0
+
 pub data LockPlan {
-  rise: Int,
+  rise: Rise,
   is_full: Bool = false,
   ponds: Size = 0,
   are_ponds_full: Bool = false,
@@ -38,6 +40,8 @@ pub data Plan {
   berths: Size? = none,
   reservoir: Size,
 }
+  where berths is none or not (west.is_empty() or east.is_empty()),
+    "boats start and finish at the end of a canal, so a summit there can't have a limit"
 
 pub type Canal {
   // The pools that boats use, from west to east, and then the side ponds.
@@ -53,6 +57,37 @@ pub type Canal {
   // What the reservoir holds at the start.
   pub readonly reservoir: Size,
 } where gate_count < pools.size
+  // Boats can't reach a side pond.
+  claim every at, pool in @pools { (pool.kind is :pond) == (at > @gate_count) }
+
+  // Each end has room for any number of boats.
+  claim every at, pool in @pools {
+    if at == 0 or at == @gate_count {
+      pool.kind is :river or (pool.kind is :summit and @berths is none)
+    }
+  }
+
+  // The rivers and the summit keep their levels, and a lock has a rise.
+  claim every pool in @pools {
+    pool.kind is :pond or (pool.kind is :lock) == (pool.low < pool.high)
+  }
+
+  // Each gate has its paddle, and each of the others joins a lock to a pond of its own.
+  claim @paddles.size == @pools.size - 1
+  claim every paddle, sides in @paddles {
+    sides.0 <= paddle
+      and sides.1 == paddle + 1
+      and if paddle < @gate_count { sides.0 == paddle } else { @pools[sides.0].kind is :lock }
+  }
+
+  // Beside the summit there are only locks, which are level with it when they're full.
+  claim every gate in 0..@gate_count {
+    meets_summit(@pools[gate], @pools[gate + 1]) and meets_summit(@pools[gate + 1], @pools[gate])
+  }
+
+spec fn meets_summit(pool: Pool, neighbor: Pool) -> Bool {
+  neighbor.kind is not :summit or (pool.kind is :lock and pool.high == neighbor.high)
+}
 
 pub fn Canal.new(plan: Plan) -> Canal {
   west_rise = plan.west.sum(lock => lock.rise)
@@ -60,13 +95,25 @@ pub fn Canal.new(plan: Plan) -> Canal {
 
   var pools = List<Pool>(), level = top - west_rise
   if not plan.west.is_empty() { pools.push(steady_pool(:river, level)) }
-  for lock in plan.west {
+  for done, lock in plan.west {
+    invariant level == top - west_rise + plan.west[..done].sum(each => each.rise)
+    invariant every pool in pools { pool.kind is not :summit }
+    invariant done == 0
+      or (pools.last() is some(last) and last.kind is :lock and last.high == level)
+
     pools.push(lock_pool(lock, level))
     level += lock.rise
   }
 
   pools.push(steady_pool(:summit, top))
-  for lock in plan.east {
+  for done, lock in plan.east {
+    invariant pools.last() is some(last)
+      and last.low == level
+      and (last.kind is :summit) == (done == 0)
+    invariant every gate in 0..pools.size - 1 {
+      meets_summit(pools[gate], pools[gate + 1]) and meets_summit(pools[gate + 1], pools[gate])
+    }
+
     level -= lock.rise
     pools.push(lock_pool(lock, level))
   }
@@ -79,6 +126,10 @@ pub fn Canal.new(plan: Plan) -> Canal {
 
   lock_plans = plan.west + plan.east
   var locks_done = 0
+  prove every gate in 0..gate_count {
+    meets_summit(pools[gate], pools[gate + 1]) and meets_summit(pools[gate + 1], pools[gate])
+  }
+
   for index in 0..=gate_count {
     if pools[index].kind is not :lock { continue }
     for pond in side_ponds(lock_plans[locks_done], pools[index].low) {
