@@ -1,6 +1,6 @@
 // Where the water and the boats are, and the moves that change that. `Position.play` is the only
 // way to get from one position to another.
-import ./canal { Canal, Kind, lock_length }
+import ./canal { Boat, Canal, Kind, lock_length }
 
 // A gate's move opens it if it's shut, and shuts it if it's open. A paddle's move raises it, lets
 // the water run until it stops, and drops it again. A boat's takes it through the next gate.
@@ -42,6 +42,35 @@ pub type Position {
 
   // An open gate has the same level on both sides.
   claim every gate in 0..@is_open.size { not @is_open[gate] or @levels[gate] == @levels[gate + 1] }
+
+  // Every boat is on the canal, and so not in a side pond.
+  claim every place in @places { place <= @canal.gate_count }
+
+  // A lock holds at most 21 m of boats, and they all face one way.
+  claim every at, pool in @canal.pools {
+    pool.kind is not :lock or metres_in(@canal.boats, @places, at) <= 21
+  }
+  claim every a in 0..@places.size {
+    every b in 0..@places.size {
+      if @places[a] == @places[b] and @canal.pools[@places[a]].kind is :lock {
+        @canal.boats[a].heading == @canal.boats[b].heading
+      }
+    }
+  }
+
+  // The summit has no more boats than berths.
+  claim every at, pool in @canal.pools {
+    if pool.kind is :summit and @canal.berths is some(berths) {
+      @places.count(place => place == at) <= berths
+    }
+  }
+
+// The total length of the boats in a pool. The 7 m here and the 21 m in the claims are what the
+// player is told, so they don't use the code's constants.
+spec fn metres_in(boats: [Boat], places: [Size], pool: Int) -> Int {
+  7 * range_list(0, min(boats.size, places.size))
+    .sum(boat => if places[boat] == pool { boats[boat].length } else { 0 })
+}
 
 pub fn Position.new(take canal: Canal) -> Position {
   Position {
@@ -147,6 +176,9 @@ pub fn Position.play(edit self, move: Move) fails Refusal {
     }
   }
 
+  // A boat is only refused if it has arrived, its gate is shut or there's no room for it.
+  claim if move is :boat(boat) { succeeds == can_go_on(old self, boat) }
+
   match move {
     :gate(gate) => @swing_gate(gate)
     :paddle(paddle) => @raise_paddle(paddle)
@@ -157,6 +189,30 @@ pub fn Position.play(edit self, move: Move) fails Refusal {
 // The pool on the other side of a paddle, if `at` is on one side of it.
 spec fn across(sides: (Size, Size), at: Int) -> Size? {
   if sides.0 == at { sides.1 } else if sides.1 == at { sides.0 } else { none }
+}
+
+spec fn can_go_on(position: Position, boat: Size) -> Bool {
+  here = position.places[boat]
+  next = here + position.canal.boats[boat].heading.step
+  0 <= next <= position.canal.gate_count
+    and position.is_open[min(here, next)]
+    and has_room(position, boat, next)
+}
+
+spec fn has_room(position: Position, boat: Size, pool: Int) -> Bool {
+  (boats, places) = (position.canal.boats, position.places)
+  match position.canal.pools[pool].kind {
+    :lock => metres_in(boats, places, pool) + 7 * boats[boat].length <= 21
+      and every other, place in places {
+        place != pool or boats[other].heading == boats[boat].heading
+      }
+    :summit => if position.canal.berths is some(berths) {
+      places.count(place => place == pool) < berths
+    } else {
+      true
+    }
+    :river | :pond => true
+  }
 }
 
 fn Position.swing_gate(edit self, gate: Size) {
@@ -232,6 +288,9 @@ fn Position.move_boat(edit self, boat: Size) {
 
 // Fails unless the boat can join those that are in this pool.
 fn Position.check_room(self, boat: Size, pool: Size) {
+  proved require boat < @places.size and pool < @levels.size
+  claim succeeds == has_room(self, boat, pool)
+
   match @canal.pools[pool].kind {
     :lock => {
       var room = lock_length
