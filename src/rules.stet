@@ -129,11 +129,16 @@ pub fn Position.play(edit self, move: Move) fails Refusal {
   claim @reservoir <= old @reservoir and @in_rivers >= old @in_rivers
   claim move is :paddle(_) or (@levels == old @levels and @reservoir == old @reservoir)
 
-  // The reservoir only gives water to a paddle at the summit.
+  // The reservoir only gives water to a paddle at the summit. The lock there gains all that it
+  // gives, and none goes to a river.
   claim @reservoir == old @reservoir
-    or (move is :paddle(paddle)
-      and (@canal.pools[@canal.paddles[paddle].0].kind is :summit
-        or @canal.pools[@canal.paddles[paddle].1].kind is :summit))
+    or (move is :paddle(paddle) and @canal.pools[upper_side(old self, paddle)].kind is :summit)
+  claim if move is :paddle(paddle) and @reservoir != old @reservoir {
+    lock = lower_side(old self, paddle)
+    @canal.pools[lock].kind is :lock
+      and @levels[lock] - (old @levels)[lock] == old @reservoir - @reservoir
+      and @in_rivers == old @in_rivers
+  }
 
   // A pool only rises by taking water through the paddle from one that was higher, and never rises
   // above that one.
@@ -155,6 +160,23 @@ pub fn Position.play(edit self, move: Move) fails Refusal {
           and (old @levels)[drain] < (old @levels)[at]
           and @levels[drain] <= @levels[at])
     }
+  }
+
+  // Water only reaches a river by running into it, or by spilling from a pool that's full.
+  claim @in_rivers == old @in_rivers
+    or (move is :paddle(paddle) and is_full(self, lower_side(old self, paddle)))
+
+  // A paddle doesn't drop until the water has stopped.
+  claim if succeeds and move is :paddle(paddle) { not would_run(self, paddle) }
+
+  // A paddle is allowed exactly when water would run, the gates of its locks are shut, and the
+  // reservoir can finish any fill.
+  claim if move is :paddle(paddle) {
+    succeeds
+      == (would_run(old self, paddle)
+        and is_shut_in(old self, @canal.paddles[paddle].0)
+        and is_shut_in(old self, @canal.paddles[paddle].1)
+        and fill_needed(old self, paddle) <= old @reservoir)
   }
 
   // A gate's move is allowed exactly when the levels match.
@@ -189,6 +211,50 @@ pub fn Position.play(edit self, move: Move) fails Refusal {
 // The pool on the other side of a paddle, if `at` is on one side of it.
 spec fn across(sides: (Size, Size), at: Int) -> Size? {
   if sides.0 == at { sides.1 } else if sides.1 == at { sides.0 } else { none }
+}
+
+spec fn upper_side(position: Position, paddle: Size) -> Size {
+  (a, b) = position.canal.paddles[paddle]
+  if position.levels[a] > position.levels[b] { a } else { b }
+}
+
+spec fn lower_side(position: Position, paddle: Size) -> Size {
+  (a, b) = position.canal.paddles[paddle]
+  if position.levels[a] > position.levels[b] { b } else { a }
+}
+
+spec fn drop_at(position: Position, paddle: Size) -> Int {
+  position.levels[upper_side(position, paddle)] - position.levels[lower_side(position, paddle)]
+}
+
+// A river always counts as full.
+spec fn is_full(position: Position, pool: Size) -> Bool {
+  position.levels[pool] == position.canal.pools[pool].high
+}
+
+// The summit never runs out. Any other pool stops at its lowest level, and keeps an odd centimetre
+// that would put the lower pool above it.
+spec fn would_run(position: Position, paddle: Size) -> Bool {
+  upper = upper_side(position, paddle)
+  drop = drop_at(position, paddle)
+  if position.canal.pools[upper].kind is :summit { return drop > 0 }
+  position.levels[upper] > position.canal.pools[upper].low
+    and (drop > 1 or (drop == 1 and is_full(position, lower_side(position, paddle))))
+}
+
+// What the reservoir has to give for this paddle.
+spec fn fill_needed(position: Position, paddle: Size) -> Int {
+  if position.canal.pools[upper_side(position, paddle)].kind is :summit {
+    drop_at(position, paddle)
+  } else {
+    0
+  }
+}
+
+// False if this is a lock with an open gate.
+spec fn is_shut_in(position: Position, pool: Size) -> Bool {
+  position.canal.pools[pool].kind is not :lock
+    or not (position.is_open[pool - 1] or position.is_open[pool])
 }
 
 spec fn can_go_on(position: Position, boat: Size) -> Bool {
