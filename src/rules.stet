@@ -125,6 +125,9 @@ pub fn Position.play(edit self, move: Move) fails Refusal {
   claim if fails { identical(self, old self) }
   claim identical(@canal, old @canal)
 
+  // The reason given for a refusal is true, and is about this move.
+  claim if fails refusal { is_true_reason(refusal, move, self) }
+
   // Water never goes back up to the reservoir or out of a river, and only a paddle moves it.
   claim @reservoir <= old @reservoir and @in_rivers >= old @in_rivers
   claim move is :paddle(_) or (@levels == old @levels and @reservoir == old @reservoir)
@@ -278,6 +281,53 @@ spec fn has_room(position: Position, boat: Size, pool: Int) -> Bool {
       true
     }
     :river | :pond => true
+  }
+}
+
+spec fn is_true_reason(refusal: Refusal, move: Move, position: Position) -> Bool {
+  match move {
+    :gate(gate) => refusal == :levels_differ(gate)
+    :paddle(paddle) => stops_paddle(refusal, paddle, position)
+    :boat(boat) => stops_boat(refusal, boat, position)
+  }
+}
+
+spec fn stops_paddle(refusal: Refusal, paddle: Size, position: Position) -> Bool {
+  (upper, lower) = (upper_side(position, paddle), lower_side(position, paddle))
+  match refusal {
+    :already_level(named) =>
+      named == paddle and drop_at(position, paddle) <= 1 and not would_run(position, paddle)
+    :gate_is_open(gate) => position.is_open[gate] and any pool in [upper, lower] {
+      position.canal.pools[pool].kind is :lock and gate <= pool <= gate + 1
+    }
+    :nothing_to_give(pool) => pool == upper
+      and drop_at(position, paddle) > 0
+      and position.levels[pool] == position.canal.pools[pool].low
+      and not would_run(position, paddle)
+    :reservoir_too_low(needed) => needed == fill_needed(position, paddle) > position.reservoir
+    else => false
+  }
+}
+
+spec fn stops_boat(refusal: Refusal, boat: Size, position: Position) -> Bool {
+  (boats, places) = (position.canal.boats, position.places)
+  next = places[boat] + boats[boat].heading.step
+  if not (0 <= next <= position.canal.gate_count) { return refusal == :has_arrived(boat) }
+
+  kind = position.canal.pools[next].kind
+  match refusal {
+    :gate_is_shut(named, gate) =>
+      named == boat and gate == min(places[boat], next) and not position.is_open[gate]
+    :head_on(named, other) => named == boat
+      and kind is :lock
+      and places.get(other) == next
+      and boats[other].heading != boats[boat].heading
+    :lock_is_full(named, room) => named == boat
+      and kind is :lock
+      and 7 * room == 21 - metres_in(boats, places, next)
+      and room < boats[boat].length
+    :no_berth(named) => named == boat and kind is :summit and not has_room(position, boat, next)
+    else => false
   }
 }
 
