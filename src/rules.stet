@@ -86,12 +86,22 @@ pub fn Position.water_used(self) -> Int { @canal.reservoir - @reservoir }
 
 // Returns how much more the pools of this kind hold than they did at the start.
 pub fn Position.gain_in(self, kind: Kind) -> Int {
+  claim result == gain_of(self, kind)
+
   var gain = 0
   for at, pool in @canal.pools {
     if pool.kind == kind { gain += @levels[at] - pool.start }
   }
 
   gain
+}
+
+pub spec fn gain_of(position: Position, kind: Kind) -> Int {
+  range_list(0, position.levels.size).sum(at => if position.canal.pools[at].kind == kind {
+    position.levels[at] - position.canal.pools[at].start
+  } else {
+    0
+  })
 }
 
 pub fn Position.has_arrived(self, boat: Size) -> Bool {

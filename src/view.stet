@@ -1,6 +1,7 @@
 // What the screen shows, and what each key does.
 import extra/term_ui as ui
 import extra/tui { Style }
+import ./account { Account }
 import ./app { App, Sitting }
 import ./canal { Canal }
 import ./game { Game }
@@ -227,7 +228,7 @@ fn show_sitting(sitting: Sitting, number: Int, rows: Size, ending: Str) {
   )
   if has_lesson { paragraph(puzzle.lesson, Style { italic: true }) }
   picture(now, sitting.motion)
-  ui.label(" {account(now)}", style: Style { color: :cyan })
+  ui.label(" {account_line(Account.of(now))}", style: Style { color: :cyan })
 
   if sitting.notice.tone is :refusal {
     paragraph(sitting.notice.text, Style { color: :red, bold: true })
@@ -246,16 +247,9 @@ fn paragraph(text: Str, style: Style) {
   ui.column(height: :fixed(2), padding: (1, 0), () => ui.text(text, style: style))
 }
 
-// Says where all the water from the reservoir is now. Locks or ponds that hold less than they began
-// with count as negative.
-fn account(position: Position) -> Text {
-  ponds = if position.canal.pond_count() == 0 {
-    ""
-  } else {
-    ", side ponds {signed(position.gain_in(:pond))}"
-  }
-
-  "Reservoir {signed(-position.water_used())} m³: locks {signed(position.gain_in(:lock))}{ponds}, rivers {signed(position.in_rivers)}"
+fn account_line(shown: Account) -> Text {
+  ponds = if shown.ponds is some(gain) { ", side ponds {signed(gain)}" } else { "" }
+  "Reservoir {signed(-shown.used)} m³: locks {signed(shown.locks)}{ponds}, rivers {signed(shown.rivers)}"
 }
 
 fn signed(amount: Int) -> Text { "{if amount > 0 { "+" } else { "" }}{amount.with_commas()}" }

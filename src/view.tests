@@ -72,6 +72,30 @@ test "the account adds up with side ponds" {
   expect player.types("j").contains("Reservoir -240 m³: locks -120, side ponds +120, rivers +240")
 }
 
+// Reads the figure that follows a label, as in "locks +1,200,".
+fn figure_after(line: Str, label: Str) -> Int? {
+  (_, rest) = line.cut_text("{label} ")
+  (figure, _) = (try rest).cut(' ')
+  figure.replace(",", "").to_int()
+}
+
+type Paddle = Size where it < 7
+
+test "the account on the screen adds up, whichever paddles are raised" (
+  number: Number,
+  paddles: [Paddle; 16],
+) {
+  var player = Player.new(number)
+  for paddle in paddles {
+    screen = player.types("{Char("zxcvbjk"[paddle])}")
+    line = try screen.lines().first_where(each => each.contains(" m³: locks "))
+    used = try figure_after(screen, "Used")
+    ponds = figure_after(line, "side ponds") else 0
+    expect figure_after(line, "Reservoir") == -used
+    expect (try figure_after(line, "locks")) + ponds + (try figure_after(line, "rivers")) == used
+  }
+}
+
 test "every target is met by typing its route, and no text is cut short" {
   set_time_limit(120s)
   var player = Player.new(1)
