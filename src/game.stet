@@ -12,11 +12,21 @@ pub type Game {
   history: History = :empty,
 }
 
-pub fn Game.new(take puzzle: Frozen<Puzzle>) -> Game { Game { now: puzzle.start, puzzle } }
+pub fn Game.new(take puzzle: Frozen<Puzzle>) -> Game {
+  claim identical(result.puzzle, old puzzle) and identical(result.now, result.puzzle.start)
+  claim result.history is :empty
+
+  Game { now: puzzle.start, puzzle }
+}
 
 pub fn Game.play(edit self, move: Move) fails Refusal {
   claim if fails { identical(self, old self) }
   claim if succeeds { is_one_step_after(self, old self) }
+
+  // It allows just the moves that the rules do, and the new position is the one that they give.
+  claim succeeds == ((old @now).after(move) is not none)
+  claim if (old @now).after(move) is some(next) { identical(@now, next) }
+  claim if fails refusal { rules.is_true_reason(refusal, move, @now) }
 
   var next = copy @now
   next.play(move)
@@ -41,6 +51,10 @@ pub fn Game.undo(edit self) -> Bool {
   claim every earlier: Game {
     if is_one_step_after(old self, earlier) { result and identical(self, earlier) }
   }
+
+  // With nothing to undo, nothing changes.
+  claim result == (old @history is not :empty)
+  claim result or identical(self, old self)
 
   :before(position, rest) = @history else return false
   @now = copy position.value

@@ -221,6 +221,14 @@ pub fn Position.play(edit self, move: Move) fails Refusal {
   }
 }
 
+// Returns the position that a move gives, or none if it's refused. Claims use this to speak of
+// `play`, which they can't call. The game doesn't, so that a slip in one can't change the other.
+pub fn Position.after(self, move: Move) -> Position? {
+  var next = copy self
+  next.play(move) catch _ { return none }
+  next
+}
+
 // The pool on the other side of a paddle, if `at` is on one side of it.
 spec fn across(sides: (Size, Size), at: Int) -> Size? {
   if sides.0 == at { sides.1 } else if sides.1 == at { sides.0 } else { none }
@@ -294,7 +302,7 @@ spec fn has_room(position: Position, boat: Size, pool: Int) -> Bool {
   }
 }
 
-spec fn is_true_reason(refusal: Refusal, move: Move, position: Position) -> Bool {
+pub spec fn is_true_reason(refusal: Refusal, move: Move, position: Position) -> Bool {
   match move {
     :gate(gate) => refusal == :levels_differ(gate)
     :paddle(paddle) => stops_paddle(refusal, paddle, position)
