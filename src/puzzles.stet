@@ -18,7 +18,9 @@ pub type Puzzle {
   pub readonly route: List<Move>,
   pub readonly target: Int,
 }
-  claim solver.water_to_finish(@start, @route) == @target
+  // Played from the start, the route finishes the puzzle and draws exactly the target.
+  claim rules.is_untouched(@start)
+  claim solver.finishes_with(@start, @route, @target)
 
 pub fn Puzzle.new(setting: Setting) -> Puzzle {
   start = Position.new(Canal.new(setting.plan))

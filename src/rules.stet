@@ -73,6 +73,8 @@ spec fn metres_in(boats: [Boat], places: [Size], pool: Int) -> Int {
 }
 
 pub fn Position.new(take canal: Canal) -> Position {
+  claim identical(result.canal.value, old canal) and is_untouched(result)
+
   Position {
     levels: canal.pools.map(pool => pool.start),
     is_open: List.filled(canal.gate_count, false),
@@ -80,6 +82,18 @@ pub fn Position.new(take canal: Canal) -> Position {
     reservoir: canal.reservoir,
     canal: Frozen.of(canal),
   }
+}
+
+// No water has been used, every gate is shut, and each boat is at the end that it's heading away
+// from.
+pub spec fn is_untouched(position: Position) -> Bool {
+  canal = position.canal.value
+  position.reservoir == canal.reservoir
+    and position.levels == canal.pools.map(pool => pool.start)
+    and not position.is_open.has(true)
+    and every boat, place in position.places {
+      place == if canal.boats[boat].heading is :east { 0 } else { canal.gate_count }
+    }
 }
 
 pub fn Position.water_used(self) -> Int { @canal.reservoir - @reservoir }

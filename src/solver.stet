@@ -7,7 +7,7 @@ pub data Route { moves: List<Move>, water: Int }
 
 // Returns none if the puzzle can't be finished from here.
 pub fn best_route(start: Position) -> Route? {
-  claim if result is some(route) { water_to_finish(start, route.moves) == route.water }
+  claim if result is some(route) { finishes_with(start, route.moves, route.water) }
 
   moves = try search(start)
   water = water_to_finish(start, moves) else panic("the search's route doesn't finish")
@@ -16,12 +16,32 @@ pub fn best_route(start: Position) -> Route? {
 
 // Plays the moves, and returns the water used if all are allowed and they finish the puzzle.
 pub fn water_to_finish(start: Position, moves: [Move]) -> Int? {
+  claim if result is some(water) { finishes_with(start, moves, water) }
+  claim if replayed(start, moves) is some(end) and end.is_solved() { result is not none }
+
   var position = copy start
-  for move in moves {
+  for done, move in moves {
+    invariant replayed(start, moves[..done]) is some(so_far) and identical(so_far, position)
+
     position.play(move) catch _ { return none }
   }
 
   if position.is_solved() { position.water_used() } else { none }
+}
+
+// The rules allow each move in turn, every boat is then through, and `water` has left the
+// reservoir.
+pub spec fn finishes_with(start: Position, moves: [Move], water: Int) -> Bool {
+  replayed(start, moves) is some(end)
+    and end.is_solved()
+    and water == end.canal.reservoir - end.reservoir
+}
+
+// The position after these moves, or none if one of them is refused.
+pub spec fn replayed(start: Position, moves: [Move]) -> Position? {
+  last = moves.last() else return start
+  before = try replayed(start, moves[..moves.size - 1])
+  if before.has(last) { before.after(last) } else { none }
 }
 
 // Gates cost no water, so the search only chooses among *jobs*, which are the moves of paddles and
