@@ -3,7 +3,7 @@ import ./game { Game }
 import ./keys
 import ./motion { Motion }
 import ./puzzles { Puzzle }
-import ./rules { Move }
+import ./rules { Move, Position }
 import ./solver
 import ./words
 
@@ -39,6 +39,16 @@ fn Sitting.say(edit self, tone: Tone, text: Str) { @notice = Notice { tone, text
 
 // Works the gate, paddle or boat that has this key, or says why it can't.
 pub fn Sitting.press(edit self, key: Char) {
+  // A key is refused exactly when it has no move that can be made.
+  claim (@notice.tone is :refusal) == (after_key(old @game.now, key) is none)
+
+  // It then changes nothing. Otherwise it makes that one move, which undo can take back.
+  claim if after_key(old @game.now, key) is some(next) {
+    identical(@game.now, next) and game.is_one_step_after(@game, old @game)
+  } else {
+    identical(@game, old @game) and @best == old @best
+  }
+
   if keys.move_for(@game.now.canal.value, key) is some(move) {
     @play(move)
   } else if keys.part_for(key) is some(part) {
@@ -46,6 +56,11 @@ pub fn Sitting.press(edit self, key: Char) {
   } else {
     @say(:refusal, "That key does nothing here. Press ? for help.")
   }
+}
+
+spec fn after_key(position: Position, key: Char) -> Position? {
+  move = try keys.move_for(position.canal.value, key)
+  if position.has(move) and not position.is_solved() { position.after(move) } else { none }
 }
 
 fn Sitting.play(edit self, move: Move) {
@@ -65,6 +80,10 @@ fn Sitting.play(edit self, move: Move) {
 }
 
 pub fn Sitting.undo(edit self) {
+  claim every earlier: Game {
+    if game.is_one_step_after(old @game, earlier) { identical(@game, earlier) }
+  }
+
   if not @game.undo() { return @say(:refusal, "There's nothing to undo.") }
   @motion = none
   @say(:plain, "Undone.")

@@ -62,7 +62,7 @@ pub fn Game.undo(edit self) -> Bool {
   true
 }
 
-spec fn is_one_step_after(later: Game, earlier: Game) -> Bool {
+pub spec fn is_one_step_after(later: Game, earlier: Game) -> Bool {
   identical(later.puzzle, earlier.puzzle)
     and later.history is :before(position, rest)
     and identical(position.value, earlier.now)
