@@ -1,3 +1,4 @@
+import random
 import ./canal { Boat, Canal, Heading, Length, LockPlan, Plan }
 
 fn one_lock(lock: LockPlan, boats: [(Length, Heading)], reservoir: Size = 5000) -> Position {
@@ -45,13 +46,17 @@ test "moves that stop short or are refused don't count as finishing" {
   ]) is none
 }
 
+fn every_move(canal: Canal) -> List<Move> {
+  var moves = List<Move>()
+  for n in 0..canal.gate_count { moves.push(:gate(n)) }
+  for n in 0..canal.paddles.size { moves.push(:paddle(n)) }
+  for n in 0..canal.boats.size { moves.push(:boat(n)) }
+  moves
+}
+
 // Tries every move, gates included, from every position that can be reached.
 fn least_water_by_trying_all(start: Position) -> Int? {
-  var moves = List<Move>()
-  for n in 0..start.canal.gate_count { moves.push(:gate(n)) }
-  for n in 0..start.canal.paddles.size { moves.push(:paddle(n)) }
-  for n in 0..start.canal.boats.size { moves.push(:boat(n)) }
-
+  moves = every_move(start.canal.value)
   var seen = Set<(List<Int>, List<Bool>, List<Size>, Int)>(), todo: List<Position> = [start]
   var totals = List<Int>()
   while todo.pop() is some(position) {
@@ -87,4 +92,69 @@ test "nothing beats its route" (
   }))
 
   expect least_water(start) == least_water_by_trying_all(start)
+}
+
+// What one side of a small hill has.
+type Side = empty_lock | full_lock | side_pond | staircase
+
+table locks_of(side: Side) -> List<LockPlan> {
+  :empty_lock => [LockPlan { rise: 4 }]
+  :full_lock  => [LockPlan { rise: 5, is_full: true }]
+  :side_pond  => [LockPlan { rise: 3, ponds: 1 }]
+  :staircase  => [LockPlan { rise: 3 }, LockPlan { rise: 3, is_full: true }]
+}
+
+fn hill(
+  west: Side,
+  east: Side,
+  boats: [(Length, Heading)],
+  berths: Size?,
+  reservoir: Size,
+) -> Position {
+  Position.new(Canal.new(Plan {
+    west: locks_of(west),
+    east: locks_of(east),
+    boats: boats.map(((length, heading)) => Boat { name: "", length, heading }),
+    berths,
+    reservoir,
+  }))
+}
+
+test "a limit on berths can cost water, or stop the boats altogether" {
+  boats: List<(Length, Heading)> = [(2, :east), (1, :east), (3, :west)]
+  for (berths, water) in [(1, 12), (2, 8)] {
+    expect least_water(hill(:empty_lock, :empty_lock, boats, berths, 20)) == water
+  }
+
+  expect least_water(hill(:empty_lock, :empty_lock, boats, 0, 20)) is none
+}
+
+test "nothing beats its route over any small hill with few berths" {
+  boats: List<(Length, Heading)> = [(2, :east), (1, :east), (3, :west)]
+  start = hill(each(Side.all), each(Side.all), boats, each(1, 2), 14)
+  water = try least_water(start)
+  expect least_water_by_trying_all(start) == water
+}
+
+type Berths = Size where 1 <= it <= 3
+type Shortfall = Size where it <= 12
+type Tries = Size where it <= 60
+
+// A hint is asked for with gates open, boats in the locks and water already wasted.
+test "nothing beats its route from the middle of a game on a hill" (
+  west: Side,
+  east: Side,
+  boats: [(Length, Heading); 3],
+  berths: Berths?,
+  shortfall: Shortfall,
+  tries: Tries,
+  seed: u64,
+) {
+  var position = hill(west, east, boats, berths, 18 - shortfall), rng = random.new(seed)
+  moves = every_move(position.canal.value)
+  for _ in 0..tries {
+    position.play(moves[rng.below(moves.size)]) catch _ {}
+  }
+
+  expect least_water(position) == least_water_by_trying_all(position)
 }
