@@ -1,0 +1,59 @@
+import random
+
+fn sitting_of(number: Size) -> Sitting {
+  Sitting.new(Frozen.of(Puzzle.new(puzzles.settings[number - 1])))
+}
+
+// No route is nearly this long, so hints that get this far are going round in circles.
+const max_hints = 300
+
+// Asks for a hint and presses its key, until every boat is through. Each hint has to give the same
+// forecast, which is that the player will have used `water`.
+fn Sitting.follow_hints(edit self, water: Int) {
+  for _ in 0..max_hints {
+    if @game.now.is_solved() { break }
+    @hint()
+    [_, key, ..] = @notice.text.words().list() else panic("the hint names no key")
+    expect @notice.text.starts_with("Press ")
+    if water > @game.puzzle.target {
+      expect @notice.text.contains("At best you'll use {words.volume(water)},")
+    } else {
+      expect not @notice.text.contains("At best")
+    }
+
+    @press(Char(key[0]))
+    expect @notice.tone is :plain
+  }
+
+  expect @game.now.is_solved() and @game.now.water_used() == water and @best == water
+}
+
+test "following the hints from the start meets every puzzle's target" {
+  set_time_limit(120s)
+  var sitting = sitting_of(each(1..=12))
+  sitting.follow_hints(sitting.game.puzzle.target)
+}
+
+type Number = Size where 1 <= it <= 12
+type Strays = Size where it <= 20
+
+test "following the hints after straying from the route uses the water that they forecast" (
+  number: Number,
+  strays: Strays,
+  seed: u64,
+) {
+  set_time_limit(120s)
+  var sitting = sitting_of(number), rng = random.new(seed)
+  route = copy sitting.game.puzzle.route
+  for move in route[..rng.below(route.size)] { sitting.play(move) }
+  typed = "asdfgzxcvbjk12345".char_list()
+  for _ in 0..strays { sitting.press(typed[rng.below(typed.size)]) }
+
+  if solver.best_route(sitting.game.now) is some(best) {
+    expect best.water >= sitting.game.puzzle.target
+    sitting.follow_hints(best.water)
+  } else {
+    sitting.hint()
+    expect sitting.notice.text.starts_with("There's no way to finish from here.")
+  }
+}
