@@ -91,6 +91,9 @@ pub fn Sitting.undo(edit self) {
 }
 
 pub fn Sitting.restart(edit self) {
+  claim @game.now == @game.puzzle.start
+  claim identical(@game, old @game) or game.is_one_step_after(@game, old @game)
+
   if @game.now == @game.puzzle.start { return @say(:refusal, "This is the start already.") }
   @game.restart()
   @motion = none
@@ -98,7 +101,11 @@ pub fn Sitting.restart(edit self) {
   @coach()
 }
 
-pub fn Sitting.hint(edit self) { @say(:hint, @hint_text()) }
+pub fn Sitting.hint(edit self) {
+  claim identical(@game, old @game)
+
+  @say(:hint, @hint_text())
+}
 
 fn Sitting.coach(edit self) {
   if @is_coached and not @game.now.is_solved() { @notice.text.add(" {@hint_text()}") }

@@ -32,6 +32,8 @@ test "following the hints from the start meets every puzzle's target" {
   set_time_limit(120s)
   var sitting = sitting_of(each(1..=12))
   sitting.follow_hints(sitting.game.puzzle.target)
+  sitting.hint()
+  expect sitting.notice.text == "Every boat is through."
 }
 
 type Number = Size where 1 <= it <= 12
