@@ -31,6 +31,16 @@ test "each refusal of a gate or a paddle is explained" {
     == "That needs 480 m³, and the reservoir has only 140 m³ left. Undo with U, or restart with R."
 }
 
+test "a paddle that's refused for an odd centimetre doesn't call the levels equal" {
+  lock = canal.LockPlan { rise: 30, is_full: true, ponds: 2, are_ponds_full: true }
+  var position = Position.new(Canal.new(canal.Plan { west: [lock], reservoir: 0 }))
+  for paddle in [0, 2, 3] { position.play(:paddle(paddle)) }
+
+  expect position.play(:paddle(3)) fails :already_level(3)
+  expect explain(:already_level(3), position)
+    == "No water would run: the lock and pond K are within a centimetre of each other."
+}
+
 test "each refusal of a boat is explained" {
   expect said(1, "1") == "Heron (1) can't go on: gate A is shut."
   expect said(1, "a1axs11") == "Heron (1) is already through and on her way."
