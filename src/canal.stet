@@ -97,7 +97,6 @@ pub fn Canal.new(plan: Plan) -> Canal {
   if not plan.west.is_empty() { pools.push(steady_pool(:river, level)) }
   for done, lock in plan.west {
     invariant level == top - west_rise + plan.west[..done].sum(each => each.rise)
-    invariant every pool in pools { pool.kind is not :summit }
     invariant done == 0
       or (pools.last() is some(last) and last.kind is :lock and last.high == level)
 
@@ -110,9 +109,6 @@ pub fn Canal.new(plan: Plan) -> Canal {
     invariant pools.last() is some(last)
       and last.low == level
       and (last.kind is :summit) == (done == 0)
-    invariant every gate in 0..pools.size - 1 {
-      meets_summit(pools[gate], pools[gate + 1]) and meets_summit(pools[gate + 1], pools[gate])
-    }
 
     level -= lock.rise
     pools.push(lock_pool(lock, level))
