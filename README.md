@@ -20,22 +20,38 @@ It needs a window of at least 80 by 22, and looks best with 256 colors or more. 
 The picture shows each key beside what it works. To solve the first puzzle, press Enter and then type `a1axs1`.
 
 ## What's proved
+These hold on any canal that can be laid out, and not just on the twelve. They're about calls that return, so they don't rule out a crash or an endless loop.
+
+**Water**
 - A lock or a pond only rises when a paddle joins it to higher water, only falls when a paddle joins it to lower water, and never passes that water's level.
-- The reservoir only goes down when a paddle at the summit is raised. Water never returns to it, or leaves a river.
+- The reservoir only goes down when a paddle at the summit is raised, and by just what the lock gains. Water never returns to it, or leaves a river.
+- A paddle runs until the levels meet, the higher side is at its lowest, or only an odd centimetre is left. Nothing spills unless the lower side is full.
+- A paddle is allowed exactly when water would run, the gates of the locks that it joins are shut, and the reservoir can finish any fill.
 - The water in the reservoir, the locks, the ponds and the rivers always adds up to what there was at the start.
-- A gate moves exactly when its two levels match, and they go on matching while it's open.
-- A boat only moves when it's asked to, one step forward, through an open gate.
-- A refused move leaves the water, the gates, the boats and the undo history as they were.
-- Undo restores the game exactly as it was before the last move or restart, history included.
+- The account's figures for the locks, the side ponds and the rivers are what each has gained, and they add up to the water used. Printing them is only tested.
+
+**Gates and boats**
+- A gate's move is allowed exactly when its two levels match, and they go on matching while it's open. No other move swings it.
+- A boat only moves when it's asked to, one step forward, through a gate that was already open. It's only refused if it has arrived, the gate is shut or there's no room.
+- A lock never holds more than 21 m of boats, or two that face opposite ways. The summit never holds more boats than it has berths.
+
+**Moves and undo**
+- A key for a gate, a paddle or a boat makes the one move that the rules give, or is refused. Which key names which move is only tested.
+- A refused move leaves the water, the gates, the boats, the undo history and your best result as they were. The reason that the rules give for it is true. Putting that into words is only tested.
+- Undo restores the game exactly as it was before the last move or restart, history included. A hint leaves the game alone.
 
 ## What's checked as it runs
-Opening a puzzle solves it. The route is then played from the start by the function that plays your moves, and the water that it draws becomes the target. It's proved that no puzzle gets a target any other way. The replay itself is only tested.
+Opening a puzzle solves it. The route is then played from the start by the function that plays your moves, and the water that it draws becomes the target. If there were no route, or it didn't finish, the puzzle wouldn't open. A hint's route is checked in the same way.
+
+The check itself is proved: every puzzle that opens has a route from its untouched start, in which the rules allow each move, every boat gets through, and exactly the target leaves the reservoir.
 
 ## What's only tested
 - All twelve puzzles have a route, and typing its keys meets the target.
-- The solver finds the least water. That's compared with trying every move, on small canals.
-- How much water a paddle lets through, and when a paddle or a boat is refused, including for lack of room.
-- The explanations, the hints, the keys, and everything on the screen, including the water's account.
+- No target can be beaten. That's tested by trying every move in each of the twelve.
+- The solver finds the least water from other positions too. That's compared with trying every move on small canals, with locks on one side or both, with and without a limit on berths, and from the middle of a game.
+- Following the hints meets the target in all twelve. After stray moves, it uses the water that they forecast.
+- A canal has the locks, rises and side ponds that its plan asks for.
+- The wording, the keys, the stars, and everything on the screen.
 
 ## The code
-In src/, canal.stet and rules.stet have the rules, solver.stet and puzzles.stet the targets, and game.stet the undo. app.stet has the state of the interface, words.stet what it says, and view.stet the pages and their keys. scene.stet draws the canal.
+In src/, canal.stet and rules.stet have the rules, account.stet the water's account, solver.stet and puzzles.stet the targets, and game.stet the undo. app.stet has the state of the interface, words.stet what it says, and view.stet the pages and their keys. scene.stet draws the canal.
