@@ -148,6 +148,11 @@ test "the first puzzle coaches each move, and later ones give a hint when asked"
   expect player.types("szxzh").contains("At best you'll use 780 m³")
 }
 
+test "the coach's advice after a wasted fill is shown to its end" {
+  var player = Player.new(1)
+  expect player.types("x").contains("so undo to meet the target.")
+}
+
 test "following the hints meets the target" {
   for number in 1..=9 {
     var player = Player.new(number)
