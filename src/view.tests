@@ -209,6 +209,52 @@ test "no keys, waits or window sizes make it panic" (number: Number, steps: [Ste
   expect not player.types("").contains("…") and not player.session.has_quit()
 }
 
+// Presses a key, and expects the two rows above the list of keys to hold all that the player is
+// being told.
+fn Player.reads_all_after(edit self, key: Char) {
+  [.., first, second, _] = @types("{key}").lines() else panic("the screen has too few rows")
+  shown = "{first.trim()} {second.trim()}"
+  sitting = @app.sitting()
+  if sitting.game.now.is_solved() and sitting.notice.tone is not :refusal {
+    expect shown.trim() == words.verdict(sitting.game.now.water_used(), sitting.game.puzzle.target)
+  } else {
+    expect shown.trim() == sitting.notice.text
+  }
+}
+
+// The coach adds a hint to what a move did, so the first puzzle has the most to say.
+test "all that's said fits the narrowest window, after any key in any position of the first puzzle" {
+  set_time_limit(120s)
+  var todo: List<App> = [Player.new(1).app], seen = List<Position>()
+  while todo.pop() is some(before) {
+    for key in "aszx1hur".chars {
+      var player = Player { app: before, session: ui.Session.new((80, 24)) }
+      player.reads_all_after(key)
+      if seen.has(player.app.sitting().game.now) { continue }
+      seen.push(player.app.sitting().game.now)
+      todo.push(player.app)
+    }
+  }
+
+  expect seen.any(position => position.is_solved() and position.water_used() == 3800)
+}
+
+test "all that's said fits the narrowest window, after straying from any route" (
+  number: Number,
+  followed: u8,
+  choices: [u8; 30],
+) {
+  set_time_limit(120s)
+  var player = Player.new(number)
+  puzzle = copy player.app.sitting().game.puzzle
+  for move in puzzle.route[..followed % (puzzle.route.size + 1)] {
+    player.reads_all_after(keys.for_move(puzzle.start.canal.value, move))
+  }
+
+  typed = "asdfgzxcvbjk12345zxcvhhur".char_list()
+  for choice in choices { player.reads_all_after(typed[choice % typed.size]) }
+}
+
 test "a board compares the water with the target, and undo takes it away" {
   var player = Player.new(1)
   _ = player.types("xza1axs1")
