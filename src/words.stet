@@ -99,7 +99,7 @@ pub fn describe(move: Move, before: Position, after: Position) -> Text {
 
 fn describe_flow(canal: Canal, flow: rules.Flow) -> Text {
   source = if canal.pools[flow.from].kind is :summit {
-    "the reservoir, through the summit,"
+    "the reservoir"
   } else {
     pool_name(canal, flow.from)
   }

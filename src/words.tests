@@ -56,7 +56,7 @@ test "a move says what it did, and where its water went" {
   expect said(1, "a") == "Gate A swings open." and said(1, "aa") == "Gate A is shut."
   expect said(1, "a1") == "Heron (1) moves into the lock."
   expect said(1, "a1axs1") == "Heron (1) is through, and sails on with a wave."
-  expect said(1, "x") == "200 m³ runs from the reservoir, through the summit, into the lock."
+  expect said(1, "x") == "200 m³ runs from the reservoir into the lock."
   expect said(1, "xz") == "200 m³ runs from the lock into the river."
   expect said(8, "x") == "220 m³ runs from the upper lock into the lower lock."
   expect said(7, "k")
