@@ -60,6 +60,11 @@ test "a key that makes no move says why" {
   expect player.types("r").contains("This is the start already.")
 }
 
+test "Backspace undoes a move on a terminal that sends it as Ctrl-H" {
+  var player = Player.new(1)
+  expect player.types("x\x08").contains("Used 0 m³")
+}
+
 test "a restart can be undone, and a puzzle is kept as it was left" {
   var player = Player.new(1)
   expect player.types("xr").contains("Used 0 m³")
