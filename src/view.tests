@@ -65,6 +65,44 @@ test "Backspace undoes a move on a terminal that sends it as Ctrl-H" {
   expect player.types("x\x08").contains("Used 0 m³")
 }
 
+// Each row has the keys that lead up to a command, every way in which its key can arrive, and what
+// the screen then shows.
+const commands: List<(Text, List<Text>, Text)> = [
+  ("x", ["u", "U", "\x7f", "\x08"], "Undone."),
+  ("x", ["r", "R"], "Back to the start."),
+  ("xr", ["h", "H"], "\n Press A to open the gate."),
+  ("", ["w", "W"], "Watching the old keeper."),
+  ("", ["?"], "How to keep a lock"),
+  ("", ["q", "Q", "\x1b"], "Your best"),
+  ("a1axs1", ["\r", "\x1bOM"], "2. Miller's Drop"),
+  ("q", ["\r", "\x1bOM"], "1. Primrose Lock"),
+  ("q", ["\x1b[A", "\x1bOA"], "> 12"),
+  ("q", ["\x1b[B", "\x1bOB"], ">  2"),
+]
+
+test "each command works, however the terminal sends its key" {
+  (before, spellings, shown) = commands[each(0..commands.size)]
+  var player = Player.new(1)
+  expect not player.types(before).contains(shown)
+  expect player.types(spellings[each(0..spellings.size)]).contains(shown)
+}
+
+test "a page that asks for any key takes any key" (key: tui.Key, mods: tui.Mods) {
+  // These three quit, redraw and suspend, on every page.
+  if mods is :ctrl and key is :char('c' | 'l' | 'z') { return }
+
+  var player = Player.new(1)
+  expect player.types(each("?", "w")).contains("Any key")
+  player.session.send_event(:key(key, mods))
+  expect player.types("").contains("U undo") and player.app.sitting().notice.tone is :welcome
+}
+
+test "Ctrl-C quits from a page that asks for any key" {
+  var player = Player.new(1)
+  _ = player.types("{each("?", "w")}\x03")
+  expect player.session.has_quit()
+}
+
 test "a restart can be undone, and a puzzle is kept as it was left" {
   var player = Player.new(1)
   expect player.types("xr").contains("Used 0 m³")
