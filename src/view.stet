@@ -49,6 +49,11 @@ fn is_letter_pressed(letter: Char) -> Bool {
   ui.is_pressed(:char(letter)) or ui.is_pressed(:char(letter.upper_ascii()))
 }
 
+// Some terminals send Ctrl-H for Backspace.
+fn is_backspace_pressed() -> Bool {
+  ui.is_pressed(:backspace) or ui.is_pressed(:char('h'), mods: :ctrl)
+}
+
 fn title_bar(left: Str, right: Str) {
   ui.row(padding: (1, 0), style: bar, () => {
     ui.label(left, width: :fill)
@@ -133,7 +138,7 @@ fn puzzle_page(edit app: App, rows: Size) {
   }
 
   animate(edit app.sitting())
-  if is_letter_pressed('u') or ui.is_pressed(:backspace) { app.sitting().undo() }
+  if is_letter_pressed('u') or is_backspace_pressed() { app.sitting().undo() }
   if is_letter_pressed('h') { app.sitting().hint() }
   if ui.is_pressed(:char('?')) { app.show_help() }
   if is_letter_pressed('w') { app.show_demonstration() }
@@ -209,9 +214,10 @@ fn help_page(edit app: App) {
   on_any_key(() => app.open_selected())
 }
 
+// Ctrl-C, Ctrl-L and Ctrl-Z are left to the library, which quits, redraws and suspends.
 fn on_any_key(handle: fn()) {
   ui.on_event(event => {
-    if event is not :key(_, :plain) { return false }
+    if event is not :key(_, _) or event is :key(:char('c' | 'l' | 'z'), :ctrl) { return false }
     handle()
     true
   })
