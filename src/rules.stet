@@ -218,7 +218,7 @@ pub fn Position.play(edit self, move: Move) fails Refusal {
   // open.
   claim every boat in 0..@places.size {
     if succeeds and move == :boat(boat) {
-      @places[boat] == (old @places)[boat] + @canal.boats[boat].heading.step
+      @places[boat] == pool_ahead(old self, boat)
         and (old @is_open)[min(@places[boat], (old @places)[boat])]
     } else {
       @places[boat] == (old @places)[boat]
@@ -292,9 +292,14 @@ spec fn is_shut_in(position: Position, pool: Size) -> Bool {
     or not (position.is_open[pool - 1] or position.is_open[pool])
 }
 
+// This doesn't use the code's `Heading.step`, so that a slip there can't change the claims too.
+spec fn pool_ahead(position: Position, boat: Size) -> Int {
+  position.places[boat] + if position.canal.boats[boat].heading is :east { 1 } else { -1 }
+}
+
 spec fn can_go_on(position: Position, boat: Size) -> Bool {
   here = position.places[boat]
-  next = here + position.canal.boats[boat].heading.step
+  next = pool_ahead(position, boat)
   0 <= next <= position.canal.gate_count
     and position.is_open[min(here, next)]
     and has_room(position, boat, next)
@@ -343,7 +348,7 @@ spec fn stops_paddle(refusal: Refusal, paddle: Size, position: Position) -> Bool
 
 spec fn stops_boat(refusal: Refusal, boat: Size, position: Position) -> Bool {
   (boats, places) = (position.canal.boats, position.places)
-  next = places[boat] + boats[boat].heading.step
+  next = pool_ahead(position, boat)
   if not (0 <= next <= position.canal.gate_count) { return refusal == :has_arrived(boat) }
 
   kind = position.canal.pools[next].kind
