@@ -23,8 +23,15 @@ pub type Sitting {
   // The least water with which the player has finished.
   pub readonly best: Int? = none,
 }
+  // Only a key, an undo or a restart changes the game.
+  claim every pub method except [press, undo, restart] { identical(@game, old @game) }
+
+  // Only a key changes the best result, so it stays after an undo or a restart.
+  claim every pub method except [press] { @best == old @best }
 
 pub fn Sitting.new(take puzzle: Frozen<Puzzle>, is_coached: Bool = false) -> Sitting {
+  claim identical(result.game.now, (old puzzle).start) and result.best is none
+
   var sitting = Sitting {
     game: Game.new(puzzle),
     notice: Notice { tone: :welcome, text: words.welcome },
@@ -48,6 +55,14 @@ pub fn Sitting.press(edit self, key: Char) {
   } else {
     identical(@game, old @game) and @best == old @best
   }
+
+  // A finish is kept as the best result unless an earlier one used less water.
+  claim @best
+    == if after_key(old @game.now, key) is some(next) and next.is_solved() {
+      min((old @best) else next.water_used(), next.water_used())
+    } else {
+      old @best
+    }
 
   if keys.move_for(@game.now.canal.value, key) is some(move) {
     @play(move)
@@ -84,6 +99,8 @@ pub fn Sitting.undo(edit self) {
     if game.is_one_step_after(old @game, earlier) { identical(@game, earlier) }
   }
 
+  claim identical(@game, old @game) or game.is_one_step_after(old @game, @game)
+
   if not @game.undo() { return @say(:refusal, "There's nothing to undo.") }
   @motion = none
   @say(:plain, "Undone.")
@@ -101,11 +118,7 @@ pub fn Sitting.restart(edit self) {
   @coach()
 }
 
-pub fn Sitting.hint(edit self) {
-  claim identical(@game, old @game)
-
-  @say(:hint, @hint_text())
-}
+pub fn Sitting.hint(edit self) { @say(:hint, @hint_text()) }
 
 fn Sitting.coach(edit self) {
   if @is_coached and not @game.now.is_solved() { @notice.text.add(" {@hint_text()}") }
@@ -144,6 +157,11 @@ pub type App {
   // One for each puzzle. Opening a puzzle solves it, so that waits until it's wanted.
   pub readonly sittings: List<Sitting?>,
 }
+  // Going from page to page leaves each puzzle as it was, with its history and its best result.
+  claim every method except [sitting] {
+    @sittings.size == (old @sittings).size
+      and every at, kept in old @sittings { kept is none or identical(@sittings[at], kept) }
+  }
 
 pub fn App.new() -> App { App { sittings: puzzles.settings.map(_ => none) } }
 
