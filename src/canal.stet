@@ -85,6 +85,17 @@ pub type Canal {
     meets_summit(@pools[gate], @pools[gate + 1]) and meets_summit(@pools[gate + 1], @pools[gate])
   }
 
+  // What spills from a lock or a side pond has a river below it to run to.
+  claim every pool in @pools { can_spill(pool, @pools[0], @pools[@gate_count]) }
+
+spec fn can_spill(pool: Pool, west_end: Pool, east_end: Pool) -> Bool {
+  pool.kind is :river | :summit or is_above_river(pool, west_end) or is_above_river(pool, east_end)
+}
+
+spec fn is_above_river(pool: Pool, end: Pool) -> Bool {
+  end.kind is :river and end.high <= pool.low
+}
+
 spec fn meets_summit(pool: Pool, neighbor: Pool) -> Bool {
   neighbor.kind is not :summit or (pool.kind is :lock and pool.high == neighbor.high)
 }
@@ -99,6 +110,9 @@ pub fn Canal.new(plan: Plan) -> Canal {
     invariant level == top - west_rise + plan.west[..done].sum(each => each.rise)
     invariant done == 0
       or (pools.last() is some(last) and last.kind is :lock and last.high == level)
+    invariant pools.size > 0 or plan.west.is_empty()
+    invariant plan.west.is_empty() or (pools[0].kind is :river and pools[0].high <= level)
+    invariant every pool in pools { pool.kind is :river or is_above_river(pool, pools[0]) }
 
     pools.push(lock_pool(lock, level))
     level += lock.rise
@@ -109,6 +123,11 @@ pub fn Canal.new(plan: Plan) -> Canal {
     invariant pools.last() is some(last)
       and last.low == level
       and (last.kind is :summit) == (done == 0)
+    invariant every pool in pools {
+      pool.kind is :river | :summit
+        or is_above_river(pool, pools[0])
+        or (done > 0 and level <= pool.low)
+    }
 
     level -= lock.rise
     pools.push(lock_pool(lock, level))
@@ -126,9 +145,17 @@ pub fn Canal.new(plan: Plan) -> Canal {
     meets_summit(pools[gate], pools[gate + 1]) and meets_summit(pools[gate + 1], pools[gate])
   }
 
+  spec west_end = pools[0]
+  spec east_end = pools[gate_count]
   for index in 0..=gate_count {
+    invariant pools.size > gate_count and pools[0] == west_end and pools[gate_count] == east_end
+    invariant every pool in pools { can_spill(pool, west_end, east_end) }
+
     if pools[index].kind is not :lock { continue }
     for pond in side_ponds(lock_plans[locks_done], pools[index].low) {
+      invariant pools.size > gate_count and pools[0] == west_end and pools[gate_count] == east_end
+      invariant every pool in pools { can_spill(pool, west_end, east_end) }
+
       paddles.push((index, pools.size))
       pools.push(pond)
     }
@@ -159,6 +186,8 @@ fn lock_pool(lock: LockPlan, low: Int) -> Pool {
 // layer above its own from a falling lock, and gives it to the layer below in a rising one, so the
 // top and bottom layers have no pond.
 fn side_ponds(lock: LockPlan, lock_low: Int) -> List<Pool> {
+  claim every pond in result { pond.kind is :pond and pond.low >= lock_low }
+
   layer = lock.rise / (lock.ponds + 2)
   List.filled_by(lock.ponds, index => {
     low = lock_low + (lock.ponds - index) * layer
