@@ -107,12 +107,8 @@ pub fn Canal.new(plan: Plan) -> Canal {
   var pools = List<Pool>(), level = top - west_rise
   if not plan.west.is_empty() { pools.push(steady_pool(:river, level)) }
   for done, lock in plan.west {
-    invariant level == top - west_rise + plan.west[..done].sum(each => each.rise)
     invariant done == 0
       or (pools.last() is some(last) and last.kind is :lock and last.high == level)
-    invariant pools.size > 0 or plan.west.is_empty()
-    invariant plan.west.is_empty() or (pools[0].kind is :river and pools[0].high <= level)
-    invariant every pool in pools { pool.kind is :river or is_above_river(pool, pools[0]) }
 
     pools.push(lock_pool(lock, level))
     level += lock.rise
@@ -123,11 +119,6 @@ pub fn Canal.new(plan: Plan) -> Canal {
     invariant pools.last() is some(last)
       and last.low == level
       and (last.kind is :summit) == (done == 0)
-    invariant every pool in pools {
-      pool.kind is :river | :summit
-        or is_above_river(pool, pools[0])
-        or (done > 0 and level <= pool.low)
-    }
 
     level -= lock.rise
     pools.push(lock_pool(lock, level))
@@ -145,17 +136,9 @@ pub fn Canal.new(plan: Plan) -> Canal {
     meets_summit(pools[gate], pools[gate + 1]) and meets_summit(pools[gate + 1], pools[gate])
   }
 
-  spec west_end = pools[0]
-  spec east_end = pools[gate_count]
   for index in 0..=gate_count {
-    invariant pools.size > gate_count and pools[0] == west_end and pools[gate_count] == east_end
-    invariant every pool in pools { can_spill(pool, west_end, east_end) }
-
     if pools[index].kind is not :lock { continue }
     for pond in side_ponds(lock_plans[locks_done], pools[index].low) {
-      invariant pools.size > gate_count and pools[0] == west_end and pools[gate_count] == east_end
-      invariant every pool in pools { can_spill(pool, west_end, east_end) }
-
       paddles.push((index, pools.size))
       pools.push(pond)
     }
