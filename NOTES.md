@@ -3,6 +3,7 @@
 ## Open questions about the spec
 - Should results be kept between runs? The spec doesn't say so, so nothing is saved, and every puzzle is open from the start.
 - Is there one reservoir for the whole summer? Each puzzle starts with its own fixed amount, less than the one before, so that waste in June can't make September unsolvable.
+- Should a player be told as soon as a puzzle can't be finished? The spec only asks that it be solvable from the start, so after the first puzzle that's only said when they ask for a hint.
 
 ## Rules that must always hold
 1. Water only runs from higher to lower.

@@ -25,7 +25,7 @@ These hold on any canal that can be laid out, and not just on the twelve. They'r
 **Water**
 - A lock or a pond only rises when a paddle joins it to higher water, only falls when a paddle joins it to lower water, and never passes that water's level.
 - The reservoir only goes down when a paddle at the summit is raised, and by just what the lock gains. Water never returns to it, or leaves a river.
-- A paddle runs until the levels meet, the higher side is at its lowest, or only an odd centimetre is left. Nothing spills unless the lower side is full.
+- A paddle runs until the levels meet, the higher side is at its lowest, or only an odd centimetre is left. Nothing spills unless the lower side is full, and there's always a river that it can reach without running uphill.
 - A paddle is allowed exactly when water would run, the gates of the locks that it joins are shut, and the reservoir can finish any fill.
 - The water in the reservoir, the locks, the ponds and the rivers always adds up to what there was at the start.
 - The account's figures for the locks, the side ponds and the rivers are what each has gained, and they add up to the water used. Printing them is only tested.
@@ -38,7 +38,9 @@ These hold on any canal that can be laid out, and not just on the twelve. They'r
 **Moves and undo**
 - A key for a gate, a paddle or a boat makes the one move that the rules give, or is refused. Which key names which move is only tested.
 - A refused move leaves the water, the gates, the boats, the undo history and your best result as they were. The reason that the rules give for it is true. Putting that into words is only tested.
-- Undo restores the game exactly as it was before the last move or restart, history included. A hint leaves the game alone.
+- Undo restores the game exactly as it was before the last move or restart, history included.
+- Hints, animation and going from page to page leave each puzzle's game and history alone.
+- Your best result is the least water with which you've finished, and an undo or a restart keeps it. Its stars are only tested.
 
 ## What's checked as it runs
 Opening a puzzle solves it. The route is then played from the start by the function that plays your moves, and the water that it draws becomes the target. If there were no route, or it didn't finish, the puzzle wouldn't open. A hint's route is checked in the same way.
@@ -50,8 +52,9 @@ The check itself is proved: every puzzle that opens has a route from its untouch
 - No target can be beaten. That's tested by trying every move in each of the twelve.
 - The solver finds the least water from other positions too. That's compared with trying every move on small canals, with locks on one side or both, with and without a limit on berths, and from the middle of a game.
 - Following the hints meets the target in all twelve. After stray moves, it uses the water that they forecast.
-- A canal has the locks, rises and side ponds that its plan asks for.
-- The wording, the keys, the stars, and everything on the screen.
+- A canal has the locks, rises and side ponds that its plan asks for, stepping down from the summit to the rivers.
+- Whatever you're told fits the narrowest window. That's tried in every position of the first puzzle, which has the most to say, and at random in all but the last of the others.
+- The wording, the keys, the stars, and everything else on the screen.
 
 ## The code
 In src/, canal.stet and rules.stet have the rules, account.stet the water's account, solver.stet and puzzles.stet the targets, and game.stet the undo. app.stet has the state of the interface, words.stet what it says, and view.stet the pages and their keys. scene.stet draws the canal.
