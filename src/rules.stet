@@ -433,6 +433,9 @@ fn Position.raise_paddle(edit self, paddle: Size) {
 fn Position.move_boat(edit self, boat: Size) {
   if @has_arrived(boat) { fail Refusal.has_arrived(boat) }
   next = Size(@places[boat] + @canal.boats[boat].heading.step)
+
+  // The claims work out the next pool for themselves. This says that it's the same one.
+  prove next == pool_ahead(self, boat)
   gate = min(@places[boat], next)
   if not @is_open[gate] { fail Refusal.gate_is_shut(boat, gate) }
   @check_room(boat, next)
