@@ -1,9 +1,7 @@
 # Notes
 
 ## Open questions about the spec
-- Should results be kept between runs? The spec doesn't say so, so nothing is saved, and every puzzle is open from the start.
-- Is there one reservoir for the whole summer? Each puzzle starts with its own fixed amount, less than the one before, so that waste in June can't make September unsolvable.
-- Should a player be told as soon as a puzzle can't be finished? The spec only asks that it be solvable from the start, so after the first puzzle that's only said when they ask for a hint.
+None. The owner wants results kept between runs, but that's left for a later ticket, so nothing is saved yet and every puzzle is open from the start.
 
 ## Rules that must always hold
 1. Water only runs from higher to lower.
@@ -13,13 +11,18 @@
 5. A refused move changes nothing, and I'm told why in plain words.
 6. Every puzzle can be solved, and the program has reached its target by moves that I could make.
 7. Undo takes me back exactly, as far as I like.
+8. If I'm told that there's no way to finish, there is none, and if there is none, I'm told.
+9. Undoing as often as the warning says lets me finish, and undoing less often doesn't.
+10. A warning never changes my game, my undo history or my best result.
 
 ## Other rules that a player would notice
+- Each puzzle has its own reservoir, with less in it than the one before.
 - A paddle is one move: it's raised, the water runs until it stops, and it drops. It's refused while a gate of a lock that it would change is open.
 - The rivers and the summit keep their levels. The reservoir makes up what the summit gives, and that's the water used. A fill that the reservoir can't finish is refused whole.
 - A centimetre of a lock or a side pond is 1 m³. If two of them can't meet exactly, the odd centimetre stays in the higher one.
 - A lock or a pond can't drain below its own lowest level. What overfills one spills to the river.
-- Boats only go forward, so they can get stuck. A hint says when they have.
+- Boats only go forward and water only goes down, so a puzzle can reach a dead end. The screen then says, unasked, "No way to finish: undo 5 times." or "undo once.", and a hint gives the same number. Moves are still allowed, and only missing the target isn't a dead end.
+- That warning may come up to two seconds after the last key, but it's never out of date, and no move waits for it. It stays while it's true, and hides no key, level, boat or message.
 - Boats share a lock if they face the same way and total at most 21 m. They can leave in any order. Some summits have a limited number of berths.
 - Only water is scored. Moves, undo and hints are free, and nothing evaporates during a puzzle.
 - The target earns three stars, up to half as much again earns two, and any other finish earns one. The best result stays after an undo or a restart.
