@@ -2,9 +2,9 @@
 import ./game { Game }
 import ./keys
 import ./motion { Motion }
+import ./outlook { Outlook }
 import ./puzzles { Puzzle }
 import ./rules { Move, Position }
-import ./solver
 import ./words
 
 pub type Tone = welcome | plain | hint | refusal
@@ -126,8 +126,9 @@ fn Sitting.coach(edit self) {
 
 // Gives the next move of the best way on from here, and says if that misses the target.
 fn Sitting.hint_text(self) -> Text {
-  route = solver.best_route(@game.now)
-    else return "There's no way to finish from here. Undo with U, or restart with R."
+  outlook = Outlook.of(@game)
+  if outlook.undos > 0 { return "{words.dead_end(outlook.undos)} Or restart with R." }
+  route = outlook.route
   move = route.moves.first() else return "Every boat is through."
   advice = words.advise(move, @game.now)
   if route.water <= @game.puzzle.target { return advice }

@@ -1,4 +1,5 @@
 import random
+import ./solver
 
 fn sitting_of(number: Size) -> Sitting {
   Sitting.new(Frozen.of(Puzzle.new(puzzles.settings[number - 1])))
@@ -56,6 +57,6 @@ test "following the hints after straying from the route uses the water that they
     sitting.follow_hints(best.water)
   } else {
     sitting.hint()
-    expect sitting.notice.text.starts_with("There's no way to finish from here.")
+    expect sitting.notice.text.starts_with("No way to finish: undo ")
   }
 }

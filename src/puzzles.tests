@@ -1,5 +1,6 @@
 import random
 import ./keys
+import ./model { can_finish }
 import ./words
 
 fn least_water(plan: Plan) -> Int? { solver.best_route(Position.new(Canal.new(plan)))?.water }
@@ -90,28 +91,6 @@ test "in random play nowhere is overcrowded, the account adds up and refusals ar
 
     check_position(position)
   }
-}
-
-const move_keys = "asdfgzxcvbjk12345"
-
-// Tries every move, gates included, and returns whether any order of them finishes. The only
-// positions that it skips are those that it has already met with at least as much in the reservoir.
-fn can_finish(start: Position) -> Bool {
-  moves = move_keys.char_list().filter_map(key => keys.move_for(start.canal.value, key))
-  var most_left = Map<(List<Int>, List<Bool>, List<Size>), Int>(), todo = Deque<Position>()
-  todo.push_back(start)
-  while todo.pop_front() is some(position) {
-    if position.is_solved() { return true }
-    for move in moves {
-      next = position.after(move) else continue
-      key = (next.levels, next.is_open, next.places)
-      if most_left.get(key) is some(left) and left >= next.reservoir { continue }
-      most_left[key] = next.reservoir
-      todo.push_back(next)
-    }
-  }
-
-  false
 }
 
 test "no puzzle can be finished with less than its target" {

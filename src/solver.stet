@@ -9,7 +9,26 @@ pub data Route { moves: List<Move>, water: Int }
 pub fn best_route(start: Position) -> Route? {
   claim if result is some(route) { finishes_with(start, route.moves, route.water) }
 
-  moves = try search(start)
+  var solver = Solver.new()
+  solver.best_route(start)
+}
+
+// Solves positions of one canal in turn. Whatever can be reached from a dead end is one too, so
+// it doesn't search any of that again.
+pub type Solver { dead_ends: Costs }
+
+// The least water, and then the fewest jobs, with which each `key_of` has been reached.
+type Costs = Map<List<i16>, (Int, Int)>
+
+pub fn Solver.new() -> Solver { Solver { dead_ends: Map() } }
+
+pub fn Solver.best_route(edit self, start: Position) -> Route? {
+  claim if result is some(route) { finishes_with(start, route.moves, route.water) }
+
+  moves = try search(start, edit @dead_ends)
+
+  // This search finished, so the positions that it reached aren't all dead ends.
+  @dead_ends.clear()
   water = water_to_finish(start, moves) else panic("the search's route doesn't finish")
   Route { moves, water }
 }
@@ -57,11 +76,14 @@ fn comes_first(a: Candidate, b: Candidate) -> Bool {
   (a.water, a.jobs, a.order) < (b.water, b.jobs, b.order)
 }
 
-// Dijkstra's algorithm.
-fn search(start: Position) -> List<Move>? {
+// Dijkstra's algorithm. It adds each position that it reaches to `best`, and doesn't go on from one
+// that's there already at no greater cost.
+fn search(start: Position, edit best: Costs) -> List<Move>? {
+  if best.get(key_of(start)) is some(known) and known.0 <= start.water_used() { return none }
+  best[key_of(start)] = (start.water_used(), 0)
+
   jobs = all_jobs(start)
   var visits = List<Visit>(), waiting = Heap<Candidate>()
-  var best = Map.of_pairs([(key_of(start), (start.water_used(), 0))])
   visits.push(Visit { parent: 0, job: :boat(0) })  // The start has no job, so this one isn't read.
   waiting.push(
     Candidate { water: start.water_used(), jobs: 0, order: 0, position: start },

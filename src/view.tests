@@ -210,7 +210,7 @@ test "following the hints meets the target" {
 
 test "a hint says when the boats are stuck" {
   var player = Player.new(8)
-  expect player.types("a3ad1h").contains("There's no way to finish from here.")
+  expect player.types("a3ad1h").contains("No way to finish: undo once. Or restart with R.")
 }
 
 test "the help fits the smallest window, with the puzzle's lesson" {

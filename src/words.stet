@@ -124,6 +124,10 @@ pub fn advise(move: Move, position: Position) -> Text {
   "Press {keys.for_move(canal, move)} to {purpose}."
 }
 
+pub fn dead_end(undos: Size) -> Text {
+  "No way to finish: undo {if undos == 1 { "once" } else { "{undos} times" }}."
+}
+
 // Three stars for the target, two for up to half as much again, and one for finishing.
 pub fn stars(used: Int, target: Int) -> Str {
   if used <= target { "★★★" } else if used * 2 <= target * 3 { "★★☆" } else { "★☆☆" }
