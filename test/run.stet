@@ -13,6 +13,15 @@ fn wait_for(terminal: net.Conn, edit screen: tui.Pane, text: Str) {
   }
 }
 
+// Types all the keys at once, and expects the screen to show `text` within `limit`.
+fn answers(terminal: net.Conn, edit screen: tui.Pane, keys: Str, text: Str, limit: Duration) {
+  typed_at = Clock.monotonic()
+  terminal.add(keys.bytes)
+  wait_for(terminal, edit screen, text)
+  taken = Clock.monotonic() - typed_at
+  if taken > limit { panic("it took {taken} to show {text}") }
+}
+
 fn main() {
   program = settings.program("PROGRAM") else panic("PROGRAM isn't set")
   options = exec.Start {
@@ -35,6 +44,11 @@ fn main() {
   // The last puzzle takes the longest to solve.
   terminal.add("q\x1b[A\r".bytes)
   wait_for(terminal, edit screen, "Target 960")
+
+  // H is held down, at the start and after a move.
+  held = "h".repeat(90)
+  answers(terminal, edit screen, "{held}u", "There's nothing to undo.", 2s)
+  answers(terminal, edit screen, "g{held}u", "Undone.", 2s)
   terminal.add("qq".bytes)
 
   // Read to the end, since it can't end while the terminal's buffer is full.
