@@ -22,6 +22,18 @@ fn answers(terminal: net.Conn, edit screen: tui.Pane, keys: Str, text: Str, limi
   if taken > limit { panic("it took {taken} to show {text}") }
 }
 
+// However the player comes back to a position, asking for its hint again costs no wait. That goes
+// for a dead end too, which K leads to.
+fn asks_again(terminal: net.Conn, edit screen: tui.Pane) {
+  for moves in ["g", "gk"] {
+    terminal.add("r{moves}".bytes)
+    for detour in ["", "m", "au", "ahu", "u{moves.last_bytes(1)}", "ru", "?m", "wm", "q\r"] {
+      answers(terminal, edit screen, "{detour}h8", "no boat 8", 5s)
+      answers(terminal, edit screen, "{"{detour}h".repeat(30)}9", "no boat 9", 2s)
+    }
+  }
+}
+
 fn main() {
   program = settings.program("PROGRAM") else panic("PROGRAM isn't set")
   options = exec.Start {
@@ -49,6 +61,7 @@ fn main() {
   held = "h".repeat(90)
   answers(terminal, edit screen, "{held}u", "There's nothing to undo.", 2s)
   answers(terminal, edit screen, "g{held}u", "Undone.", 2s)
+  asks_again(terminal, edit screen)
   terminal.add("qq".bytes)
 
   // Read to the end, since it can't end while the terminal's buffer is full.
