@@ -2,7 +2,7 @@
 import ./game { Game }
 import ./keys
 import ./motion { Motion }
-import ./outlook { Outlook }
+import ./outlook { Outlook, Survey }
 import ./puzzles { Puzzle }
 import ./rules { Move, Position }
 import ./words
@@ -22,6 +22,10 @@ pub type Sitting {
   pub readonly motion: Motion? = none,
   // The least water with which the player has finished.
   pub readonly best: Int? = none,
+  // This is none until the game, as it now stands, has been surveyed.
+  outlook: Outlook? = none,
+  // Every survey so far, so that none has to be made twice.
+  surveys: Frozen<List<Survey>> = Frozen.of([]),
 }
   // Only a key, an undo or a restart changes the game.
   claim every pub method except [press, undo, restart] { identical(@game, old @game) }
@@ -38,6 +42,7 @@ pub fn Sitting.new(take puzzle: Frozen<Puzzle>, is_coached: Bool = false) -> Sit
     is_coached,
   }
 
+  sitting.learn(Survey.of(sitting.game))
   sitting.coach()
   sitting
 }
@@ -85,6 +90,7 @@ fn Sitting.play(edit self, move: Move) {
   }
 
   @game.play(move) catch refusal { return @say(:refusal, words.explain(refusal, before)) }
+  @outlook = @outlook?.after_move() else @recall()
   @motion = Motion.of_move(before, move)
   @say(:plain, words.describe(move, before, @game.now))
   @coach()
@@ -102,6 +108,7 @@ pub fn Sitting.undo(edit self) {
   claim identical(@game, old @game) or game.is_one_step_after(old @game, @game)
 
   if not @game.undo() { return @say(:refusal, "There's nothing to undo.") }
+  @outlook = @outlook?.after_undo() else @recall()
   @motion = none
   @say(:plain, "Undone.")
   @coach()
@@ -113,9 +120,23 @@ pub fn Sitting.restart(edit self) {
 
   if @game.now == @game.puzzle.start { return @say(:refusal, "This is the start already.") }
   @game.restart()
+  @outlook = @recall()
   @motion = none
   @say(:plain, "Back to the start. U undoes that too.")
   @coach()
+}
+
+fn Sitting.learn(edit self, take survey: Survey) {
+  if @outlook is none { @outlook = survey.outlook_for(@game) }
+  @surveys.edit_value(surveys => surveys.push(survey))
+}
+
+fn Sitting.recall(self) -> Outlook? {
+  for survey in @surveys.value {
+    if survey.outlook_for(@game) is some(outlook) { return outlook }
+  }
+
+  none
 }
 
 pub fn Sitting.hint(edit self) { @say(:hint, @hint_text()) }
@@ -125,8 +146,9 @@ fn Sitting.coach(edit self) {
 }
 
 // Gives the next move of the best way on from here, and says if that misses the target.
-fn Sitting.hint_text(self) -> Text {
-  outlook = Outlook.of(@game)
+fn Sitting.hint_text(edit self) -> Text {
+  if @outlook is none { @learn(Survey.of(@game)) }
+  outlook = @outlook else panic("a survey applies to its own game")
   if outlook.undos > 0 { return "{words.dead_end(outlook.undos)} Or restart with R." }
   route = outlook.route
   move = route.moves.first() else return "Every boat is through."

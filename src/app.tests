@@ -60,3 +60,21 @@ test "following the hints after straying from the route uses the water that they
     expect sitting.notice.text.starts_with("No way to finish: undo ")
   }
 }
+
+type Small = Size where 1 <= it <= 9
+
+test "a hint that's remembered is the one that a new search gives" (number: Small, seed: u64) {
+  set_time_limit(120s)
+  var sitting = sitting_of(number), rng = random.new(seed)
+  typed = "asdfzxcvjk1234asdzxc123uuuuhhhr".char_list()
+  for _ in 0..100 {
+    match typed[rng.below(typed.size)] {
+      'u' => sitting.undo()
+      'h' => sitting.hint()
+      'r' => sitting.restart()
+      key => sitting.press(key)
+    }
+
+    if sitting.outlook is some(known) { expect known == Outlook.of(sitting.game) }
+  }
+}

@@ -26,3 +26,25 @@ pub fn Outlook.of(game: Game) -> Outlook {
     route: Route { moves: puzzle.route, water: puzzle.target },
   }
 }
+
+// In a dead end, a move only adds to the undos that are needed. Anywhere else it takes a search.
+pub fn Outlook.after_move(self) -> Outlook? {
+  if @undos == 0 { none } else { Outlook { ..self, undos: @undos + 1 } }
+}
+
+// Undoing from a position that can be finished may undo a restart, so that takes a search too.
+pub fn Outlook.after_undo(self) -> Outlook? {
+  if @undos == 0 { none } else { Outlook { ..self, undos: @undos - 1 } }
+}
+
+// An outlook with the game that it was worked out for, so that it can be kept for later.
+pub type Survey { game: Game, outlook: Outlook }
+
+pub fn Survey.of(game: Game) -> Survey { Survey { game, outlook: Outlook.of(game) } }
+
+// Returns none unless the survey applies. A route holds however its position was reached, but a
+// count of undos needs the same history.
+pub fn Survey.outlook_for(self, current: Game) -> Outlook? {
+  if current.now == @outlook.position { return Outlook { ..@outlook, undos: 0 } }
+  if current == @game { @outlook } else { none }
+}
