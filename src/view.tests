@@ -310,3 +310,23 @@ test "a board compares the water with the target, and undo takes it away" {
   expect player.types("\r").contains("2. Miller's Drop")
   expect player.types("z").contains("Used 240 m³")
 }
+
+// Returns the screen two seconds after these keys, by when any warning has to be there.
+fn Player.pauses_after(edit self, typed: Str) -> Text {
+  _ = @types(typed)
+  for _ in 0..10 {
+    @session.advance(200ms)
+    _ = @types("")
+  }
+
+  @types("")
+}
+
+test "a dead end is announced without asking, until it's undone" {
+  set_time_limit(120s)
+  var player = Player.new(12, (80, 22))
+  screen = player.pauses_after("z")
+  expect screen.contains("480 m³ runs from the west lock into the west river.")
+  expect screen.contains("No way to finish: undo once.")
+  expect not player.types("u").contains("No way")
+}
