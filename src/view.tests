@@ -1,5 +1,7 @@
 // A Session runs the view with no terminal.
+import random
 import ./keys
+import ./model
 
 const down = "\x1b[B"
 
@@ -329,4 +331,39 @@ test "a dead end is announced without asking, until it's undone" {
   expect screen.contains("480 m³ runs from the west lock into the west river.")
   expect screen.contains("No way to finish: undo once.")
   expect not player.types("u").contains("No way")
+}
+
+// Reads the number of undos in the warning, or 0 if there's no warning. One that's under the
+// picture is a hint's, and doesn't count.
+fn undos_shown(screen: Str) -> Int {
+  (above_account, _) = screen.cut_text(" m³: locks ")
+  if above_account.contains("No way to finish: undo once.") { return 1 }
+  figure_after(above_account, "No way to finish: undo") else 0
+}
+
+// The model would take too long over the later puzzles.
+type Small = Size where 1 <= it <= 9
+
+test "in any play the warning comes when it's true, is never wrong, and changes nothing" (
+  number: Small,
+  seed: u64,
+) {
+  set_time_limit(120s)
+  var player = Player.new(number, (80, 22)), rng = random.new(seed)
+
+  // Some of these waste water, or bring boats face to face, so that dead ends are common.
+  bursts = "a s d f z x c v j 1 2 3 4 m h u u uu r ru ?m wm q\r zxzx zxzxzxzx xczxczxc a3ad1".split(
+    ' '
+  ).list()
+  for _ in 0..12 {
+    screen = player.types(bursts[rng.below(bursts.size)])
+    before = copy player.app.sitting()
+    undos = model.fewest_undos(before.game)
+    expect undos_shown(screen) == undos or undos_shown(screen) == 0
+    if rng.below(2) == 0 { continue }
+
+    expect undos_shown(player.pauses_after("")) == undos
+    after = player.app.sitting()
+    expect (after.game, after.best, after.notice) == (before.game, before.best, before.notice)
+  }
 }
