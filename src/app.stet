@@ -23,7 +23,7 @@ pub type Sitting {
   // The least water with which the player has finished.
   pub readonly best: Int? = none,
   // This is none until the game, as it now stands, has been surveyed.
-  outlook: Outlook? = none,
+  pub readonly outlook: Outlook? = none,
   // Every survey so far, so that none has to be made twice.
   surveys: Frozen<List<Survey>> = Frozen.of([]),
 }
@@ -126,7 +126,8 @@ pub fn Sitting.restart(edit self) {
   @coach()
 }
 
-fn Sitting.learn(edit self, take survey: Survey) {
+// Keeps a survey. It only becomes the outlook if it applies to the game as it now stands.
+pub fn Sitting.learn(edit self, take survey: Survey) {
   if @outlook is none { @outlook = survey.outlook_for(@game) }
   @surveys.edit_value(surveys => surveys.push(survey))
 }
@@ -139,6 +140,12 @@ fn Sitting.recall(self) -> Outlook? {
   none
 }
 
+// Returns none unless the game is known to be in a dead end.
+pub fn Sitting.warning(self) -> Text? {
+  outlook = try @outlook
+  if outlook.undos == 0 { none } else { words.dead_end(outlook.undos) }
+}
+
 pub fn Sitting.hint(edit self) { @say(:hint, @hint_text()) }
 
 fn Sitting.coach(edit self) {
@@ -148,9 +155,8 @@ fn Sitting.coach(edit self) {
 // Gives the next move of the best way on from here, and says if that misses the target.
 fn Sitting.hint_text(edit self) -> Text {
   if @outlook is none { @learn(Survey.of(@game)) }
-  outlook = @outlook else panic("a survey applies to its own game")
-  if outlook.undos > 0 { return "{words.dead_end(outlook.undos)} Or restart with R." }
-  route = outlook.route
+  if @warning() is some(warning) { return "{warning} Or restart with R." }
+  route = @outlook?.route else panic("a survey applies to its own game")
   move = route.moves.first() else return "Every boat is through."
   advice = words.advise(move, @game.now)
   if route.water <= @game.puzzle.target { return advice }

@@ -36,3 +36,10 @@ test "it says so if there's no terminal" {
   Terminal.attached = false
   expect main() == 1 and Log.lines.any(line => line.contains("can't use the terminal"))
 }
+
+test "a dead end is announced while no key is pressed" {
+  run_as_written()
+  Stdin.after(1s, "{"\x1b[B".repeat(7)}\ra3ad1")
+  Stdin.after(3s, "qq")
+  expect main() == 0 and Stdout.out.contains("No way to finish: undo once.")
+}

@@ -27,6 +27,7 @@ const chalk = rgb(0xffffff)
 const shut_badge = rgb(0xffd75f)
 const open_badge = rgb(0x87e887)
 const paddle_badge = rgb(0x9fe0ff)
+const alarm = rgb(0xc00000)
 const liveries = [rgb(0xc62f2f), rgb(0x1c3480), rgb(0x7d3fb5), rgb(0xc25e00), rgb(0xb52a80)]
 
 // Everything that the parts of the picture are drawn from. Levels and boats are part of the way
@@ -39,6 +40,7 @@ pub fn draw(
   rows: Size,
   motion: Motion? = none,
   beat: Size = 0,
+  warning: Text? = none,
 ) -> Canvas {
   canal = position.canal.value
   stage = Stage {
@@ -61,6 +63,10 @@ pub fn draw(
 
   stage.draw_boats(edit picture)
   stage.list_boats(edit picture)
+  if warning is some(text) {
+    picture.write_centered(columns / 2, 0, " {text} ", chalk, alarm)
+  }
+
   picture
 }
 
@@ -107,8 +113,9 @@ fn Stage.draw_reservoir(self, edit picture: Canvas) {
     wet -= width
   }
 
+  // The top row is kept clear for a warning.
   label = "Reservoir {words.volume(held)}"
-  picture.write_centered(bowl.middle(), @layout.reservoir_top / 2 - 1, label, ink)
+  picture.write_centered(bowl.middle(), max(@layout.reservoir_top / 2 - 1, 1), label, ink)
 }
 
 // Draws a river, a lock or the summit, and the ground under it.

@@ -2,9 +2,12 @@ import extra/tui { Frame }
 
 fn start_of(setting: puzzles.Setting) -> Position { Position.new(Canal.new(setting.plan)) }
 
+// Every picture here has a long warning on it, which mustn't hide anything either.
+const warning = words.dead_end(1_000_000)
+
 fn text_of(position: Position, columns: Size = 80, rows: Size = 17) -> Text {
   var frame = Frame.new((columns, rows))
-  draw(position, columns, rows).show(edit frame)
+  draw(position, columns, rows, warning: warning).show(edit frame)
   frame.text()
 }
 
@@ -12,7 +15,7 @@ fn text_of(position: Position, columns: Size = 80, rows: Size = 17) -> Text {
 fn check_labels(position: Position, columns: Size, rows: Size) {
   text = text_of(position, columns, rows)
   canal = position.canal.value
-  expect text.contains("Reservoir {position.reservoir.with_commas()} m³")
+  expect text.contains("Reservoir {position.reservoir.with_commas()} m³") and text.contains(warning)
   for gate, is_open in position.is_open {
     key = keys.for_gate(gate)
     expect text.contains(if is_open { "/{key}/" } else { "[{key}]" })
@@ -29,6 +32,7 @@ fn check_labels(position: Position, columns: Size, rows: Size) {
   }
 
   for boat in 0..canal.boats.size {
+    expect text.contains(canal.boats[boat].name)
     expect text.count(boat_tag(canal, boat)) == if position.has_arrived(boat) { 1 } else { 2 }
   }
 }

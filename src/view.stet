@@ -6,6 +6,7 @@ import ./app { App, Sitting }
 import ./canal { Canal }
 import ./game { Game }
 import ./layout
+import ./lookout { Lookout }
 import ./motion
 import ./puzzles
 import ./rules { Position }
@@ -22,6 +23,9 @@ const beat_time = 500ms
 
 // The pause between a demonstration's moves.
 const pause_time = 600ms
+
+// How often the lookout is asked whether the game can be finished, until it knows.
+const lookout_time = 40ms
 
 const bar = Style { color: :numbered(231), background: :numbered(24), bold: true }
 const muted = Style { dim: true }
@@ -74,12 +78,12 @@ fn key_line(entries: [(Str, Str)]) {
 
 // Fills the spare room with the canal. With too little room, it shows the top. That happens in the
 // list, and on any page for one pass while the layout settles.
-fn picture(position: Position, moving: motion.Motion? = none) {
+fn picture(position: Position, moving: motion.Motion? = none, warning: Text? = none) {
   _ = ui.every("clouds", beat_time)
   beat = Size(ui.elapsed().ms() / beat_time.ms())
   ui.canvas((edit frame) => {
     (columns, rows) = (max(frame.columns, layout.min_columns), max(frame.rows, layout.min_rows))
-    scene.draw(position, columns, rows, moving, beat).show(edit frame)
+    scene.draw(position, columns, rows, moving, beat, warning).show(edit frame)
   })
 }
 
@@ -138,6 +142,7 @@ fn puzzle_page(edit app: App, rows: Size) {
   }
 
   animate(edit app.sitting())
+  look_ahead(edit app.sitting())
   if is_letter_pressed('u') or is_backspace_pressed() { app.sitting().undo() }
   if is_letter_pressed('h') { app.sitting().hint() }
   if ui.is_pressed(:char('?')) { app.show_help() }
@@ -174,6 +179,12 @@ fn result_board(finished: Game, is_last: Bool) {
 
 fn animate(edit sitting: Sitting) {
   if sitting.motion is not none and ui.every("frame", motion.frame_time) { sitting.next_frame() }
+}
+
+fn look_ahead(edit sitting: Sitting) {
+  if sitting.outlook is none and ui.every("lookout", lookout_time) {
+    if Lookout.ask(sitting.game) is some(survey) { sitting.learn(survey) }
+  }
 }
 
 fn demonstration_page(edit app: App, rows: Size) {
@@ -233,7 +244,7 @@ fn show_sitting(sitting: Sitting, number: Int, rows: Size, ending: Str) {
     "Used {volume(now.water_used())}   Target {volume(puzzle.target)}",
   )
   if has_lesson { paragraph(puzzle.lesson, Style { italic: true }) }
-  picture(now, sitting.motion)
+  picture(now, sitting.motion, sitting.warning())
   ui.label(" {account_line(Account.of(now))}", style: Style { color: :cyan })
 
   if sitting.notice.tone is :refusal {

@@ -1,9 +1,13 @@
 // A Session runs the view with no terminal.
 import random
 import ./keys
+import ./lookout { Desk }
 import ./model
+import ./outlook { Survey }
 
 const down = "\x1b[B"
+
+with Lookout = Desk.new()
 
 type Player { app: App, session: ui.Session }
 
@@ -313,15 +317,16 @@ test "a board compares the water with the target, and undo takes it away" {
   expect player.types("z").contains("Used 240 m³")
 }
 
-// Returns the screen two seconds after these keys, by when any warning has to be there.
+// Returns the screen after these keys and a pause, in which the lookout answers its question.
 fn Player.pauses_after(edit self, typed: Str) -> Text {
   _ = @types(typed)
-  for _ in 0..10 {
-    @session.advance(200ms)
-    _ = @types("")
-  }
+  _ = @waits(2)
+  answer_question()
+  @waits(2)
+}
 
-  @types("")
+fn answer_question() {
+  if Lookout.question() is some(asked) { Lookout.answer(asked, Survey.of(asked)) }
 }
 
 test "a dead end is announced without asking, until it's undone" {
@@ -366,4 +371,41 @@ test "in any play the warning comes when it's true, is never wrong, and changes 
     after = player.app.sitting()
     expect (after.game, after.best, after.notice) == (before.game, before.best, before.notice)
   }
+}
+
+test "the warning and a hint count the moves made since, and a refusal is still shown in full" {
+  set_time_limit(120s)
+  var player = Player.new(12, (80, 22))
+  expect undos_shown(player.pauses_after("za12a")) == 5
+  player.reads_all_after('s')
+  expect player.types("").contains("Gate S won't open") and undos_shown(player.types("")) == 5
+  expect player.types("h").count("No way to finish: undo 5 times.") == 2
+  expect player.types("uuuu").contains("No way to finish: undo once.")
+  expect not player.types("u").contains("No way") and not player.pauses_after("").contains("No way")
+}
+
+test "a restart ends the warning, and undoing that brings it back, to stay after any other page" {
+  set_time_limit(120s)
+  var player = Player.new(12, (80, 22))
+  expect not player.pauses_after("za12ar").contains("No way")
+  expect undos_shown(player.pauses_after("u")) == 5
+  for visit in ["q\r", "?m", "wm"] { expect undos_shown(player.types(visit)) == 5 }
+}
+
+test "stuck boats and a lack of water get a warning, but missing the target doesn't" {
+  set_time_limit(120s)
+  for (number, harmless, fatal) in [(8, "a3ad", "1"), (10, "x", "z")] {
+    var player = Player.new(number, (80, 22))
+    expect not player.pauses_after(harmless).contains("No way")
+    expect player.pauses_after(fatal).contains("No way to finish: undo once.")
+  }
+}
+
+test "an answer that comes after the game has changed isn't shown" {
+  var player = Player.new(8)
+  _ = player.types("a3ad1")
+  _ = player.waits(2)
+  answer_question()
+  _ = player.types(each("u", "d", "r", "q\x1b[A\r"))
+  expect undos_shown(player.waits(2)) == 0
 }

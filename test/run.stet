@@ -34,6 +34,27 @@ fn asks_again(terminal: net.Conn, edit screen: tui.Pane) {
   }
 }
 
+const route = "g3gcvf3fbg4gcd3dvs3sjkza3aa1aa2akjf4fxs1scd4dd1ds2sd2dvf1ff2fbg1gg2gs4sza4"
+
+fn warns_in_time(terminal: net.Conn, edit screen: tui.Pane) {
+  answers(terminal, edit screen, "r{route}", "You used 960 m³", 1s)
+  answers(terminal, edit screen, "rza12as", "undo 5 times.", 2s)
+
+  // Of the dead ends that were tried, this kind takes the longest to measure.
+  answers(terminal, edit screen, "rgjkz4{"g".repeat(100)}", "undo 103 times.", 2s)
+
+  // Each of these moves starts a search, and the next one doesn't wait for it.
+  answers(terminal, edit screen, "r", "Back to the start.", 1s)
+  started = Clock.monotonic()
+  for key in route[..10].chars {
+    answers(terminal, edit screen, "{key}8", "no boat 8", 1s)
+    _ = tasks.sleep(100ms)
+    answers(terminal, edit screen, "9", "no boat 9", 1s)
+  }
+
+  if Clock.monotonic() - started > 2s { panic("the keys waited for the search") }
+}
+
 fn main() {
   program = settings.program("PROGRAM") else panic("PROGRAM isn't set")
   options = exec.Start {
@@ -62,6 +83,7 @@ fn main() {
   answers(terminal, edit screen, "{held}u", "There's nothing to undo.", 2s)
   answers(terminal, edit screen, "g{held}u", "Undone.", 2s)
   asks_again(terminal, edit screen)
+  warns_in_time(terminal, edit screen)
   terminal.add("qq".bytes)
 
   // Read to the end, since it can't end while the terminal's buffer is full.
