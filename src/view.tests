@@ -115,6 +115,14 @@ test "a restart can be undone, and a puzzle is kept as it was left" {
   expect player.types("uq\r").contains("Used 200 m³")
 }
 
+test "the account begins with the water that has been drawn" {
+  var player = Player.new(1, (80, 22))
+  expect player.types("").contains("Drawn 0 m³: locks 0, rivers 0")
+  expect player.types("a1ax").contains("Drawn 200 m³: locks +200, rivers 0")
+  player = Player.new(6, (80, 22))
+  expect player.types("s1sjz").contains("Drawn 0 m³: locks -360, side ponds +120, rivers +240")
+}
+
 test "the account adds up with side ponds" {
   var player = Player.new(6)
   expect player.types("jzjx").contains("Reservoir -240 m³: locks 0, side ponds 0, rivers +240")
