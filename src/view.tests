@@ -153,6 +153,19 @@ test "the account on the screen adds up, whichever paddles are raised" (
   }
 }
 
+test "any figure that's called the reservoir is what the reservoir holds" (
+  number: Number,
+  paddles: [Paddle; 8],
+) {
+  var player = Player.new(number)
+  for paddle in paddles { _ = player.types("{Char("zxcvbjk"[paddle])}") }
+  lines = player.waits(30).lines().filter(line => line.contains("Reservoir "))
+  expect not lines.is_empty()
+  for line in lines {
+    expect figure_after(line, "Reservoir") == player.app.sitting().game.now.reservoir
+  }
+}
+
 test "every target is met by typing its route, and no text is cut short" {
   set_time_limit(120s)
   var player = Player.new(1)
