@@ -266,7 +266,7 @@ fn paragraph(text: Str, style: Style) {
 
 fn account_line(shown: Account) -> Text {
   ponds = if shown.ponds is some(gain) { ", side ponds {signed(gain)}" } else { "" }
-  "Reservoir {signed(-shown.used)} m³: locks {signed(shown.locks)}{ponds}, rivers {signed(shown.rivers)}"
+  "Drawn {volume(shown.used)}: locks {signed(shown.locks)}{ponds}, rivers {signed(shown.rivers)}"
 }
 
 fn signed(amount: Int) -> Text { "{if amount > 0 { "+" } else { "" }}{amount.with_commas()}" }

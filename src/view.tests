@@ -38,8 +38,8 @@ test "the first puzzle is played, undone and finished" {
   var player = Player.new(1)
   expect player.types("").contains("Used 0 m³   Target 200 m³")
   expect player.types("s").contains("Gate S won't open")
-  expect player.types("A1AX").contains("Reservoir -200 m³: locks +200, rivers 0")
-  expect player.types("u").contains("Reservoir 0 m³: locks 0, rivers 0")
+  expect player.types("A1AX").contains("Drawn 200 m³: locks +200, rivers 0")
+  expect player.types("u").contains("Drawn 0 m³: locks 0, rivers 0")
   expect player.types("xs1")
     .contains("★★★ All through! You used 200 m³, exactly the target of 200 m³.")
   expect player.types("s").contains("Every boat is through.")
@@ -125,8 +125,8 @@ test "the account begins with the water that has been drawn" {
 
 test "the account adds up with side ponds" {
   var player = Player.new(6)
-  expect player.types("jzjx").contains("Reservoir -240 m³: locks 0, side ponds 0, rivers +240")
-  expect player.types("j").contains("Reservoir -240 m³: locks -120, side ponds +120, rivers +240")
+  expect player.types("jzjx").contains("Drawn 240 m³: locks 0, side ponds 0, rivers +240")
+  expect player.types("j").contains("Drawn 240 m³: locks -120, side ponds +120, rivers +240")
 }
 
 // Reads the figure that follows a label, as in "locks +1,200,".
@@ -148,7 +148,7 @@ test "the account on the screen adds up, whichever paddles are raised" (
     line = try screen.lines().first_where(each => each.contains(" m³: locks "))
     used = try figure_after(screen, "Used")
     ponds = figure_after(line, "side ponds") else 0
-    expect figure_after(line, "Reservoir") == -used
+    expect figure_after(line, "Drawn") == used
     expect (try figure_after(line, "locks")) + ponds + (try figure_after(line, "rivers")) == used
   }
 }
