@@ -63,3 +63,30 @@ test "nor after any other moves" (number: Number, choices: [u8; 200]) {
     if move is :boat(_) { check_labels(position, 80, 17) }
   }
 }
+
+// Returns how long each boat looks, which is the most cells in a row that show its livery.
+fn lengths_seen(position: Position, columns: Size = 80, rows: Size = 17) -> List<Int> {
+  var frame = Frame.new((columns, rows))
+  draw(position, columns, rows).show(edit frame)
+  lines = frame.runs()
+  List.filled_by(position.places.size, boat => {
+    livery = livery_of(boat).color()
+    var longest = 0
+    for line in lines {
+      var length = 0
+      for run in line {
+        is_livery = run.style.color == livery or run.style.background == livery
+        length = if is_livery { length + run.text.char_count() } else { 0 }
+        longest = max(longest, length)
+      }
+    }
+
+    longest
+  })
+}
+
+test "Endeavour and Swallow look equally long as they wait, and longer than Hope" {
+  [_, hope, endeavour, swallow] =
+    lengths_seen(start_of(puzzles.settings[11])) else panic("there are four boats")
+  expect endeavour == swallow and endeavour > hope
+}
