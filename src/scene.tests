@@ -1,4 +1,5 @@
 import extra/tui { Frame }
+import ./canal { Plan }
 
 fn start_of(setting: puzzles.Setting) -> Position { Position.new(Canal.new(setting.plan)) }
 
@@ -89,4 +90,64 @@ test "Endeavour and Swallow look equally long as they wait, and longer than Hope
   [_, hope, endeavour, swallow] =
     lengths_seen(start_of(puzzles.settings[11])) else panic("there are four boats")
   expect endeavour == swallow and endeavour > hope
+}
+
+// A longer boat looks longer than a shorter one, and two of a kind look the same.
+fn check_lengths(position: Position, columns: Size, rows: Size) {
+  boats = position.canal.boats
+  seen = lengths_seen(position, columns, rows)
+  in_sight = List.filled_by(boats.size, boat => boat).filter(boat => not position.has_arrived(boat))
+  for a in in_sight {
+    for b in in_sight {
+      if boats[a].length > boats[b].length { expect seen[a] > seen[b] }
+      if (boats[a].length, boats[a].heading) == (boats[b].length, boats[b].heading) {
+        expect seen[a] == seen[b]
+      }
+    }
+  }
+}
+
+// Returns a position for each group of boats that can be in each pool, given enough water.
+fn every_queue(setting: puzzles.Setting) -> List<Position> {
+  plan = Plan { ..setting.plan, reservoir: puzzles.reservoir_capacity }
+  var todo = Deque<Position>(), seen = Set<(List<Int>, List<Bool>, List<Size>)>()
+  var queues = Set<(Size, List<Bool>)>(), found = List<Position>()
+  todo.push_back(Position.new(Canal.new(plan)))
+  moves = "asdfgzxcvb12345".char_list().filter_map(key => keys.move_for(todo[0].canal.value, key))
+  while todo.pop_front() is some(position) {
+    known = queues.size
+    for pool in position.places {
+      queues.add((pool, position.places.map(place => place == pool)))
+    }
+
+    if queues.size > known { found.push(position) }
+    for move in moves {
+      next = position.after(move) else continue
+      if seen.add((next.levels, next.is_open, next.places)) { todo.push_back(next) }
+    }
+  }
+
+  found
+}
+
+test "in every queue that can form, each boat shows its number and its length" {
+  set_time_limit(120s)
+  for position in every_queue(puzzles.settings[each(0..puzzles.settings.size)]) {
+    for (columns, rows) in [(80, 17), (99, 19), (121, 30)] {
+      check_labels(position, columns, rows)
+      check_lengths(position, columns, rows)
+    }
+  }
+}
+
+type Columns = Size where 80 <= it <= 250
+type Rows = Size where 17 <= it <= 60
+
+test "and so do the boats that wait at the start, at any size" (
+  number: Number,
+  columns: Columns,
+  rows: Rows,
+) {
+  check_labels(start_of(puzzles.settings[number]), columns, rows)
+  check_lengths(start_of(puzzles.settings[number]), columns, rows)
 }
