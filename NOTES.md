@@ -24,6 +24,7 @@ None. The owner wants results kept between runs, but that's left for a later tic
 - Boats only go forward and water only goes down, so a puzzle can reach a dead end. The screen then says, unasked, "No way to finish: undo 5 times." or "undo once.", and a hint gives the same number. Moves are still allowed, and only missing the target isn't a dead end.
 - That warning may come up to two seconds after the last key, but it's never out of date, and no move waits for it. It stays while it's true, and hides no key, level, boat or message.
 - Boats share a lock if they face the same way and total at most 21 m. They can leave in any order. Some summits have a limited number of berths.
+- Boats that don't fit in line lie in another line behind, drawn higher, so each one's number and whole length show. At the summit they can cover part of the reservoir's bowl, but not its figure.
 - Only water is scored. Moves, undo and hints are free, and nothing evaporates during a puzzle.
 - The target earns three stars, up to half as much again earns two, and any other finish earns one. The best result stays after an undo or a restart.
 - A finished puzzle takes no more moves until it's undone or restarted. A restart can be undone.

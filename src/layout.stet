@@ -115,54 +115,72 @@ pub fn Layout.boat_width(self, canal: Canal, boat: Size) -> Int {
   canal.boats[boat].length * @boat_scale
 }
 
-// Returns the left end of each boat. One that's through is off the edge of the picture.
-pub fn Layout.boat_columns(self, position: Position) -> List<Int> {
+// Where a boat lies. Line 0 is the nearest, and each one after it is behind the one before.
+pub data Mooring { left: Int, line: Size = 0 }
+
+// How far a boat is drawn above the water's surface, so that it shows over the lines in front.
+pub fn Layout.lift(self, mooring: Mooring) -> Int { mooring.line * (@boat_height() + 2) }
+
+// Returns one for each boat. A boat that's through is off the edge of the picture.
+pub fn Layout.moorings(self, position: Position) -> List<Mooring> {
   canal = position.canal.value
-  var lefts = List.filled_by(canal.boats.size, boat => {
-    if canal.boats[boat].heading is :east { @columns + 1 } else { -1 - @boat_width(canal, boat) }
+  var moorings = List.filled_by(canal.boats.size, boat => Mooring {
+    left: if canal.boats[boat].heading is :east {
+      @columns + 1
+    } else {
+      -1 - @boat_width(canal, boat)
+    },
   })
 
   for pool in 0..=canal.gate_count {
-    var boats = List<Size>()
+    var waiting = List<Size>()
     for boat, place in position.places {
-      if place == pool and not position.has_arrived(boat) { boats.push(boat) }
+      if place == pool and not position.has_arrived(boat) { waiting.push(boat) }
     }
 
-    // Boats queue for the gate ahead of them, with the lowest number in front.
-    boats.sort_by(boat => if canal.boats[boat].heading is :west {
-      (0, Int(boat))
-    } else {
-      (1, -boat)
-    })
+    basin = @basins[pool]
+    for line, in_line in @lines_of(canal, waiting, basin) {
+      // Boats queue for the gate ahead of them, with the lowest number in front.
+      boats = in_line.sorted_by(boat => if canal.boats[boat].heading is :west {
+        (0, Int(boat))
+      } else {
+        (1, -boat)
+      })
 
-    westbound = boats.count(boat => canal.boats[boat].heading is :west)
-    for at, left in moor(@basins[pool], boats.map(boat => @boat_width(canal, boat)), westbound) {
-      lefts[boats[at]] = left
+      westbound = boats.count(boat => canal.boats[boat].heading is :west)
+      for at, left in moor(basin, boats.map(boat => @boat_width(canal, boat)), westbound) {
+        moorings[boats[at]] = Mooring { left, line }
+      }
     }
   }
 
-  lefts
+  moorings
 }
 
-// Places boats from west to east, of which the first few wait at the basin's west end. If they
-// don't fit in line they lie side by side, staggered so that the left end of each one shows.
+// Puts each boat in the nearest line that has room for it. The lines behind are level with the
+// gates' keys, so they leave a column free at each end.
+fn Layout.lines_of(self, canal: Canal, boats: [Size], basin: Basin) -> List<List<Size>> {
+  var lines = List<List<Size>>()
+  for boat in boats {
+    var line = 0
+    while line < lines.size {
+      room = basin.right - basin.left - if line == 0 { 0 } else { 2 }
+      if (lines[line] + [boat]).sum(each => @boat_width(canal, each)) <= room { break }
+      line += 1
+    }
+
+    if line == lines.size { lines.push([]) }
+    lines[line].push(boat)
+  }
+
+  lines
+}
+
+// Places a line of boats from west to east, of which the first few wait at the basin's west end.
 fn moor(basin: Basin, widths: [Int], at_west_end: Size) -> List<Int> {
-  room = basin.right - basin.left
-  slack = room - widths.sum()
-  if slack >= 0 {
-    margin = min(slack / 2, 1)
-    return List.filled_by(widths.size, at => {
-      basin.left + widths[..at].sum() + if at < at_west_end { margin } else { slack - margin }
-    })
-  }
-
-  var lefts = List.filled(widths.size, 0), limit = room
-  step = max((room - widths[widths.size - 1]) / max(widths.size - 1, 1), 3)
-  for at in reverse 0..widths.size {
-    offset = max(min(limit, room - widths[at]), at * 2)
-    lefts[at] = basin.left + offset
-    limit = offset - step
-  }
-
-  lefts
+  slack = basin.right - basin.left - widths.sum()
+  margin = min(slack / 2, 1)
+  List.filled_by(widths.size, at => {
+    basin.left + widths[..at].sum() + if at < at_west_end { margin } else { slack - margin }
+  })
 }

@@ -22,7 +22,8 @@ fn check_room(columns: Int, rows: Int) {
       }
     }
 
-    for boat, left in layout.boat_columns(Position.new(canal)) {
+    for boat, mooring in layout.moorings(Position.new(canal)) {
+      left = mooring.left
       basin = layout.basins[canal.origin(canal.boats[boat].heading)]
       expect basin.left <= left and left + layout.boat_width(canal, boat) <= basin.right
     }
@@ -35,8 +36,15 @@ test "every puzzle has room at any size" (columns: Columns, rows: Rows) {
   check_room(columns, rows)
 }
 
-test "boats lie in line if they fit, and are staggered if they don't" {
+test "boats lie in line if they fit, and in a line behind if they don't" {
   basin = Basin { left: 10, right: 30, floor: 0 }
   expect moor(basin, [4, 8], 1) == [11, 21]
-  expect moor(basin, [12, 12, 12], 0) == [10, 14, 18]
+
+  canal = Canal.new(puzzles.settings[11].plan)
+  expect Layout.new(canal, 80, 17).moorings(Position.new(canal)) == [
+    Mooring { left: 5 },
+    Mooring { left: 2 },
+    Mooring { left: 69 },
+    Mooring { left: 69, line: 1 },
+  ]
 }

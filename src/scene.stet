@@ -218,12 +218,15 @@ fn Stage.draw_flow(self, edit picture: Canvas, flow: Flow, frame: Size) {
 }
 
 fn Stage.draw_boats(self, edit picture: Canvas) {
-  (from, to) = (@layout.boat_columns(@before), @layout.boat_columns(@position))
-  lefts = List.filled_by(to.size, boat => between(from[boat], to[boat], @progress))
+  (from, to) = (@layout.moorings(@before), @layout.moorings(@position))
 
-  // A boat covers the ones to its left, whose numbers stay in sight.
-  for boat in List.filled_by(lefts.size, boat => boat).sorted_by(boat => lefts[boat]) {
-    @draw_boat(edit picture, boat, lefts[boat], @surface_y(@position.places[boat]))
+  // The farthest line comes first, so that nearer boats cover the water that it lies on.
+  for boat in List.filled_by(to.size, boat => boat).sorted_by(boat => -to[boat].line) {
+    left = between(from[boat].left, to[boat].left, @progress)
+    surface_y = @surface_y(@position.places[boat])
+    waterline = surface_y - between(@layout.lift(from[boat]), @layout.lift(to[boat]), @progress)
+    picture.fill(left, waterline, left + @layout.boat_width(@canal, boat), surface_y, surface)
+    @draw_boat(edit picture, boat, left, waterline)
   }
 }
 
@@ -249,13 +252,7 @@ fn Stage.draw_boat(self, edit picture: Canvas, boat: Size, left: Int, waterline:
     picture.dot(x, waterline - height / 2 - 1, porthole)
   }
 
-  picture.write(
-    if is_eastbound { left } else { left + 1 },
-    row,
-    boat_tag(@canal, boat),
-    chalk,
-    livery.color,
-  )
+  picture.write(cabin_left, row, boat_tag(@canal, boat), chalk, livery.color)
 }
 
 fn livery_of(boat: Size) -> Rgb { liveries[boat % liveries.size] }
@@ -265,7 +262,7 @@ fn boat_tag(canal: Canal, boat: Size) -> Text {
   if canal.boats[boat].heading is :east { "{key}>" } else { "<{key}" }
 }
 
-// Boats can hide each other's lengths, so they're also listed in the sky over a river.
+// The boats' names and lengths are listed in the sky over a river.
 fn Stage.list_boats(self, edit picture: Canvas) {
   summit = @canal.summit()
   width = 19
