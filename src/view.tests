@@ -199,6 +199,12 @@ test "the list shows the selected canal, and its reservoir" {
   expect player.types("\x1b[A").contains("Reservoir 1,100 m³")
 }
 
+test "the list shows the locks and the water of the first canal in a small window" {
+  var player = Player.new(1, (80, each(22, 24)))
+  (preview, _) = player.types("q").cut_text("Your best")
+  expect preview.count("0.00 m") == 2 and preview.count("2.00 m") == 1
+}
+
 test "a lock fills over several frames, and the next key doesn't have to wait" {
   var player = Player.new(1)
   expect player.types("x").count("2.00 m") == 1
