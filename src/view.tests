@@ -205,6 +205,34 @@ test "the list shows the locks and the water of the first canal in a small windo
   expect preview.count("0.00 m") == 2 and preview.count("2.00 m") == 1
 }
 
+type Width = Int where 80 <= it <= 200
+
+test "at any size the list shows each gate, and each pool's water above its level" (width: Width) {
+  set_time_limit(120s)
+  var player = Player { app: App.new(), session: ui.Session.new((width, each(22..=34))) }
+  for setting in puzzles.settings {
+    (preview, _) = player.types("").cut_text("Your best")
+    canal = Canal.new(setting.plan)
+    rows = preview.lines().map(line => line.pad_end(width).char_list())
+    basins = layout.Layout.new(canal, width, layout.min_rows).basins
+    for pool in 0..=canal.gate_count {
+      basin = basins[pool]
+      level = "{words.metres(canal.pools[pool].start)} m"
+      bed = try rows.find_last_where(
+        row => text_between(row, basin.left, basin.right).contains(level)
+      )
+      expect rows[bed - 1][basin.middle()] is '~' | '▄'
+      if pool < canal.gate_count { expect rows.any(row => row[basin.right] == '█') }
+    }
+
+    _ = player.types(down)
+  }
+}
+
+fn text_between(row: [Char], left: Int, right: Int) -> Text {
+  row[left..right].map(char => "{char}").join("")
+}
+
 test "a lock fills over several frames, and the next key doesn't have to wait" {
   var player = Player.new(1)
   expect player.types("x").count("2.00 m") == 1
