@@ -29,4 +29,5 @@ None. The owner wants results kept between runs, but that's left for a later tic
 - The target earns three stars, up to half as much again earns two, and any other finish earns one. The best result stays after an undo or a restart.
 - A finished puzzle takes no more moves until it's undone or restarted. A restart can be undone.
 - Each puzzle is kept as it was left until the program ends. Watching the target met doesn't change it or earn stars.
+- In a window of fewer than 32 rows, the list shows a sketch of the chosen canal: its gates, its water and levels and the reservoir's figure, without boats, side ponds or keys.
 - The first puzzle gives a hint after every move.

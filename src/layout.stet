@@ -6,6 +6,7 @@ import ./rules { Position }
 // The smallest picture in which every puzzle has room.
 pub const min_columns = 80
 pub const min_rows = 17
+pub const min_sketch_rows = 7
 
 // The inside of a pool. `floor` is the first pixel of the masonry under it.
 pub data Basin { left: Int, right: Int, floor: Int }
@@ -30,24 +31,55 @@ pub data Layout {
 pub fn Layout.new(canal: Canal, columns: Int, rows: Int) -> Layout {
   require columns >= min_columns and rows >= min_rows
 
-  summit_level = canal.pools[canal.summit()].high
   spare_rows = rows - min_rows
   base_row = rows - 3 - spare_rows / 6
 
   // A higher hill is drawn higher, but not in proportion, so that a low one still fills the screen.
-  rise_rows = (8 + spare_rows / 2) * min(summit_level + 320, 800) / 800
+  rise_rows = (8 + spare_rows / 2) * min(canal.pools[canal.summit()].high + 320, 800) / 800
+  var layout = Layout.of_reaches(
+    canal,
+    columns,
+    summit_y: (base_row - rise_rows) * 2,
+    base_y: base_row * 2,
+    summit_depth: if spare_rows >= 8 { 4 } else { 2 },
+  )
+
+  layout.add_ponds(canal)
+  layout.add_reservoir(canal, depth: 6 + spare_rows / 8 * 2)
+  layout
+}
+
+// Lays out only the rivers, the locks and the summit, which fit in far fewer rows.
+pub fn Layout.for_sketch(canal: Canal, columns: Int, rows: Int) -> Layout {
+  require columns >= min_columns and rows >= min_sketch_rows
+
+  sky_rows = (rows - min_sketch_rows) / 3
+  Layout.of_reaches(
+    canal,
+    columns,
+    summit_y: 5 + sky_rows * 2,
+    base_y: rows * 2 - 5,
+    summit_depth: 3,
+  )
+}
+
+fn Layout.of_reaches(
+  canal: Canal,
+  columns: Int,
+  summit_y: Int,
+  base_y: Int,
+  summit_depth: Int,
+) -> Layout {
   var layout = Layout {
     columns,
     gate_width: if columns >= 120 { 2 } else { 1 },
     boat_scale: min(columns / (canal.gate_count * 4 + 4), columns / 16),
-    summit_level,
-    summit_y: (base_row - rise_rows) * 2,
-    base_y: base_row * 2,
+    summit_level: canal.pools[canal.summit()].high,
+    summit_y,
+    base_y,
   }
 
-  layout.add_reaches(canal, summit_depth: if spare_rows >= 8 { 4 } else { 2 })
-  layout.add_ponds(canal)
-  layout.add_reservoir(canal, depth: 6 + spare_rows / 8 * 2)
+  layout.add_reaches(canal, summit_depth)
   layout
 }
 

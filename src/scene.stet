@@ -56,7 +56,11 @@ pub fn draw(
   stage.draw_reservoir(edit picture)
   for pool in 0..=canal.gate_count { stage.draw_reach(edit picture, pool) }
   for paddle in canal.gate_count..canal.paddles.size { stage.draw_pond(edit picture, paddle) }
-  for gate in 0..canal.gate_count { stage.draw_gate(edit picture, gate) }
+  for gate in 0..canal.gate_count {
+    stage.draw_gate(edit picture, gate)
+    stage.label_gate(edit picture, gate)
+  }
+
   if motion is some(moving) and moving.flow is some(flow) {
     stage.draw_flow(edit picture, flow, moving.frame)
   }
@@ -67,6 +71,26 @@ pub fn draw(
     picture.write_centered(columns / 2, 0, " {text} ", chalk, alarm)
   }
 
+  picture
+}
+
+// Draws just the locks and their water, where there's no room for the whole picture.
+pub fn sketch(position: Position, columns: Size, rows: Size, beat: Size) -> Canvas {
+  canal = position.canal.value
+  stage = Stage {
+    before: position,
+    position,
+    progress: whole,
+    canal,
+    layout: Layout.for_sketch(canal, columns, rows),
+  }
+
+  var picture = Canvas.new(columns, rows)
+  scenery.draw_sky(edit picture, canal, beat)
+  for pool in 0..=canal.gate_count { stage.draw_reach(edit picture, pool) }
+  for gate in 0..canal.gate_count { stage.draw_gate(edit picture, gate) }
+  label = reservoir_label(position.reservoir)
+  picture.write_centered(stage.layout.basins[canal.summit()].middle(), 0, label, ink)
   picture
 }
 
@@ -114,9 +138,11 @@ fn Stage.draw_reservoir(self, edit picture: Canvas) {
   }
 
   // The top row is kept clear for a warning.
-  label = "Reservoir {words.volume(held)}"
+  label = reservoir_label(held)
   picture.write_centered(bowl.middle(), max(@layout.reservoir_top / 2 - 1, 1), label, ink)
 }
+
+fn reservoir_label(held: Int) -> Text { "Reservoir {words.volume(held)}" }
 
 // Draws a river, a lock or the summit, and the ground under it.
 fn Stage.draw_reach(self, edit picture: Canvas, pool: Size) {
@@ -165,31 +191,41 @@ fn Stage.draw_pond(self, edit picture: Canvas, paddle: Size) {
   picture.write(left + 1, label_row, " {words.metres(@level(pond))}", chalk)
 }
 
-// A gate stands on the floor of the higher pool. Its key is above it, and its paddle's is at the
-// foot of the wall below it.
+fn Stage.gate_top(self, gate: Size) -> Int { min(@brim_y(gate), @brim_y(gate + 1)) - 2 }
+
+// A gate stands on the floor of the higher pool.
 fn Stage.draw_gate(self, edit picture: Canvas, gate: Size) {
   (west, east) = (@layout.basins[gate], @layout.basins[gate + 1])
   (left, right) = (west.right, east.left)
   (sill, foot) = (min(west.floor, east.floor), max(west.floor, east.floor))
-  top = min(@brim_y(gate), @brim_y(gate + 1)) - 2
+  top = @gate_top(gate)
   picture.fill(left, sill, right, foot + 2, masonry)
   picture.fill(left, foot + 2, right, picture.height, earth)
 
-  key = keys.for_gate(gate)
-  badge_row = top / 2 - 1
   if @position.is_open[gate] {
     // An open gate lies flat against the far wall, on its uphill side.
     leaf = if gate < @canal.summit() { left } else { right - 3 }
     picture.fill(leaf, top, leaf + 3, @surface_y(gate), open_gate)
     @fill_with_water(edit picture, Basin { left, right, floor: sill }, @surface_y(gate))
-    picture.write(left - 1, badge_row, "/{key}/", ink, open_badge)
   } else {
     picture.fill(left, top, right, sill, shut_gate)
     picture.fill(left - 1, top, right + 1, top + 1, white_paint)
-    picture.write(left - 1, badge_row, "[{key}]", ink, shut_badge)
+  }
+}
+
+// A gate's key is above it, and its paddle's is at the foot of the wall below it.
+fn Stage.label_gate(self, edit picture: Canvas, gate: Size) {
+  (west, east) = (@layout.basins[gate], @layout.basins[gate + 1])
+  (column, row) = (west.right - 1, @gate_top(gate) / 2 - 1)
+  key = keys.for_gate(gate)
+  if @position.is_open[gate] {
+    picture.write(column, row, "/{key}/", ink, open_badge)
+  } else {
+    picture.write(column, row, "[{key}]", ink, shut_badge)
   }
 
-  picture.write(left - 1, foot / 2, "({keys.for_paddle(@canal, gate)})", ink, paddle_badge)
+  foot = max(west.floor, east.floor)
+  picture.write(column, foot / 2, "({keys.for_paddle(@canal, gate)})", ink, paddle_badge)
 }
 
 // Water boils up where it enters the lower pool, and pours down the feeder if the reservoir gives

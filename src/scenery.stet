@@ -12,8 +12,8 @@ const cottage = ["  rrrb ", " rrrrr ", "rrrrrrr", " wbwsw ", " wbwww "]
 
 // `beat` counts up with time, and moves the clouds.
 pub fn draw(edit picture: Canvas, canal: Canal, layout: Layout, beat: Size) {
-  drought = Share(whole - canal.reservoir * whole / puzzles.reservoir_capacity)
-  draw_sky(edit picture, drought, beat)
+  drought = drought_of(canal)
+  draw_sky(edit picture, canal, beat)
 
   far_hills = seasonal(0x7fb0a0, 0xc2b08c, drought)
   grass = seasonal(0x4c9a3f, 0xd9a441, drought)
@@ -39,11 +39,16 @@ pub fn draw(edit picture: Canvas, canal: Canal, layout: Layout, beat: Size) {
   }
 }
 
+fn drought_of(canal: Canal) -> Share {
+  Share(whole - canal.reservoir * whole / puzzles.reservoir_capacity)
+}
+
 fn seasonal(in_spring: Int, in_drought: Int, drought: Share) -> Paint {
   Paint { material: :air, color: rgb(in_spring).toward(rgb(in_drought), drought) }
 }
 
-fn draw_sky(edit picture: Canvas, drought: Share, beat: Size) {
+pub fn draw_sky(edit picture: Canvas, canal: Canal, beat: Size) {
+  drought = drought_of(canal)
   zenith = seasonal(0x7dbcf0, 0xa9c8dc, drought).color
   haze = seasonal(0xdff2fa, 0xffdca0, drought).color
   for y in 0..picture.height by 2 {

@@ -76,14 +76,19 @@ fn key_line(entries: [(Str, Str)]) {
   ui.styled_text(runs, wraps: false)
 }
 
-// Fills the spare room with the canal. With too little room, it shows the top. That happens in the
-// list, and on any page for one pass while the layout settles.
+// Fills the spare room with the canal. With too little room, it shows a sketch. That happens in
+// the list, and on any page for one pass while the layout settles.
 fn picture(position: Position, moving: motion.Motion? = none, warning: Text? = none) {
   _ = ui.every("clouds", beat_time)
   beat = Size(ui.elapsed().ms() / beat_time.ms())
   ui.canvas((edit frame) => {
-    (columns, rows) = (max(frame.columns, layout.min_columns), max(frame.rows, layout.min_rows))
-    scene.draw(position, columns, rows, moving, beat, warning).show(edit frame)
+    (columns, rows) =
+      (max(frame.columns, layout.min_columns), max(frame.rows, layout.min_sketch_rows))
+    if rows < layout.min_rows {
+      scene.sketch(position, columns, rows, beat).show(edit frame)
+    } else {
+      scene.draw(position, columns, rows, moving, beat, warning).show(edit frame)
+    }
   })
 }
 

@@ -221,7 +221,7 @@ test "at any size the list shows each gate, and each pool's water above its leve
       bed = try rows.find_last_where(
         row => text_between(row, basin.left, basin.right).contains(level)
       )
-      expect rows[bed - 1][basin.middle()] is '~' | '▄'
+      expect rows[bed - 1][basin.left..basin.right].any(char => char is '~' | '▄')
       if pool < canal.gate_count { expect rows.any(row => row[basin.right] == '█') }
     }
 
