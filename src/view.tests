@@ -123,6 +123,13 @@ test "the account begins with the water that has been drawn" {
   expect player.types("s1sjz").contains("Drawn 0 m³: locks -360, side ponds +120, rivers +240")
 }
 
+test "a side pond's key is shown as a paddle's, with the pond's level" {
+  set_time_limit(120s)
+  var player = Player.new(12, (80, 22))
+  screen = player.types("")
+  expect screen.contains("(J) 2.40") and screen.contains("(K) 1.20")
+}
+
 test "the account adds up with side ponds" {
   var player = Player.new(6)
   expect player.types("jzjx").contains("Drawn 240 m³: locks 0, side ponds 0, rivers +240")
