@@ -25,11 +25,8 @@ fn check_labels(position: Position, columns: Size, rows: Size) {
   for paddle, (_, pool) in canal.paddles {
     key = keys.for_paddle(canal, paddle)
     level = words.metres(position.levels[pool])
-    if paddle < canal.gate_count {
-      expect text.contains("({key})") and text.contains("{level} m")
-    } else {
-      expect text.contains("{key} {level}")
-    }
+    expect text.contains("({key})")
+    expect text.contains(if paddle < canal.gate_count { "{level} m" } else { "({key}) {level}" })
   }
 
   for boat in 0..canal.boats.size {
