@@ -186,9 +186,9 @@ fn Stage.draw_pond(self, edit picture: Canvas, paddle: Size) {
   picture.fill(basin.left, @brim_y(pond), basin.right, basin.floor, lock_wall)
   @fill_with_water(edit picture, basin, @surface_y(pond))
 
-  left = basin.middle() - 3
-  picture.write(left, label_row, "{keys.for_paddle(@canal, paddle)}", ink, paddle_badge)
-  picture.write(left + 1, label_row, " {words.metres(@level(pond))}", chalk)
+  left = basin.middle() - 4
+  picture.write(left, label_row, "({keys.for_paddle(@canal, paddle)})", ink, paddle_badge)
+  picture.write(left + 3, label_row, " {words.metres(@level(pond))}", chalk)
 }
 
 fn Stage.gate_top(self, gate: Size) -> Int { min(@brim_y(gate), @brim_y(gate + 1)) - 2 }
