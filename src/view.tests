@@ -379,6 +379,14 @@ test "a board compares the water with the target, and undo takes it away" {
   expect player.types("z").contains("Used 240 m³")
 }
 
+test "the board's two bars don't touch" {
+  var player = Player.new(1, (80, 22))
+  _ = player.types("a1axs1")
+  lines = player.waits(12).lines()
+  used = try lines.find_where(line => line.contains("You used   200 m³ █"))
+  expect lines.find_where(line => line.contains("Target     200 m³ █")) == used + 2
+}
+
 // Returns the screen after these keys and a pause, in which the lookout answers its question.
 fn Player.pauses_after(edit self, typed: Str) -> Text {
   _ = @types(typed)
