@@ -21,7 +21,11 @@ fn Player.new(number: Size, size: (Int, Int) = (80, 24)) -> Player {
 // Returns the text on the screen after these keys.
 fn Player.types(edit self, typed: Str) -> Text {
   @session.send_keys(typed)
-  @session.render((edit provider) => with ui.View = edit provider { show(edit @app) }).text()
+  @frame().text()
+}
+
+fn Player.frame(edit self) -> tui.Frame {
+  @session.render((edit provider) => with ui.View = edit provider { show(edit @app) })
 }
 
 // Returns the text on the screen after this many frames.
@@ -385,6 +389,34 @@ test "the board's two bars don't touch" {
   lines = player.waits(12).lines()
   used = try lines.find_where(line => line.contains("You used   200 m³ █"))
   expect lines.find_where(line => line.contains("Target     200 m³ █")) == used + 2
+}
+
+type Wasted = Size where it <= 18
+
+test "for any result, the bars have their own colors and a blank row between them" (
+  wasted: Wasted,
+  width: Width,
+) {
+  var player = Player.new(1, (width, each(22, 23, 40)))
+  _ = player.types("{"xz".repeat(wasted)}a1axs1")
+  _ = player.waits(12)
+  frame = player.frame()
+
+  // What's inside the board, on each row of the screen.
+  insides = frame.text().lines().map(line => "{line.split_text("│").get(1) else ""}")
+  [first, second] = List
+      .filled_by(insides.size, row => row)
+      .filter(row => insides[row].contains("█"))
+    else panic("there aren't two bars")
+  expect second > first + 1 and insides[first + 1].is_blank()
+
+  colors = [first, second].map(row => {
+    runs = copy frame.runs()[row]
+    label = runs.find_where(run => run.text.contains(" m³")) else panic("a bar has no figure")
+    runs[label..].first_where(run => run.text.contains("█"))?.style.color
+  })
+
+  expect colors[0] != colors[1]
 }
 
 // Returns the screen after these keys and a pause, in which the lookout answers its question.
