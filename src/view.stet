@@ -167,11 +167,14 @@ fn result_board(finished: Game, is_last: Bool) {
   (used, target) = (finished.now.water_used(), finished.puzzle.target)
   ui.overlay(:center, width: :fixed(48), () => ui.panel("All through", padding: (2, 1), () => {
     ui.label(words.stars(used, target), style: Style { color: :yellow, bold: true }, align: :center)
-    ui.label("")
-    for (title, amount) in [("You used", used), ("Target", target)] {
+    for (title, amount, color) in [
+      ("You used", used, tui.Color.blue),
+      ("Target", target, tui.Color.green),
+    ] {
+      ui.label("")
       ui.row(gap: 1, () => {
         ui.label("{title.pad_end(8)} {volume(amount).pad_start(8)}")
-        ui.label("█".repeat(amount * 24 / max(used, target)), style: Style { color: :blue })
+        ui.label("█".repeat(amount * 24 / max(used, target)), style: Style { color })
       })
     }
 
