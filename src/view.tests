@@ -70,6 +70,13 @@ test "a key that makes no move says why" {
   expect player.types("r").contains("This is the start already.")
 }
 
+const idle_answer = "That key does nothing here. Press ? for help."
+
+test "Enter, Tab and the arrows say that they do nothing in an unfinished puzzle" {
+  var player = Player.new(2, (80, 22))
+  expect player.types(each("\r", "\t", "\x1b[A", down, "\x1b[C", "\x1b[D")).contains(idle_answer)
+}
+
 test "Backspace undoes a move on a terminal that sends it as Ctrl-H" {
   var player = Player.new(1)
   expect player.types("x\x08").contains("Used 0 m³")
