@@ -77,6 +77,17 @@ test "Enter, Tab and the arrows say that they do nothing in an unfinished puzzle
   expect player.types(each("\r", "\t", "\x1b[A", down, "\x1b[C", "\x1b[D")).contains(idle_answer)
 }
 
+test "an unfinished puzzle answers every key" (key: tui.Key, mods: tui.Mods) {
+  // These three quit, redraw and suspend, on every page.
+  if mods is :ctrl and key is :char('c' | 'l' | 'z') { return }
+
+  var player = Player.new(2)
+  player.session.send_event(:key(key, mods))
+  screen = player.types("")
+  expect player.app.page is not :puzzle or player.app.sitting().notice.tone is not :welcome
+  if key is not :char(_) | :backspace | :escape { expect screen.contains(idle_answer) }
+}
+
 test "Backspace undoes a move on a terminal that sends it as Ctrl-H" {
   var player = Player.new(1)
   expect player.types("x\x08").contains("Used 0 m³")
@@ -114,9 +125,9 @@ test "a page that asks for any key takes any key" (key: tui.Key, mods: tui.Mods)
   expect player.types("").contains("U undo") and player.app.sitting().notice.tone is :welcome
 }
 
-test "Ctrl-C quits from a page that asks for any key" {
+test "Ctrl-C quits from a puzzle, and from a page that asks for any key" {
   var player = Player.new(1)
-  _ = player.types("{each("?", "w")}\x03")
+  _ = player.types("{each("", "?", "w")}\x03")
   expect player.session.has_quit()
 }
 
