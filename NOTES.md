@@ -27,6 +27,7 @@ None. The owner wants results kept between runs, but that's left for a later tic
 - Boats that don't fit in line lie in another line behind, drawn higher, so each one's number and whole length show. At the summit they can cover part of the reservoir's bowl, but not its figure.
 - Only water is scored. Moves, undo and hints are free, and nothing evaporates during a puzzle.
 - The target earns three stars, up to half as much again earns two, and any other finish earns one. The best result stays after an undo or a restart.
+- In an unfinished puzzle, every key that does nothing says so. In a finished one, Tab, the arrows and other keys that aren't characters leave the result showing.
 - A finished puzzle takes no more moves until it's undone or restarted. A restart can be undone.
 - Each puzzle is kept as it was left until the program ends. Watching the target met doesn't change it or earn stars.
 - In a window of fewer than 32 rows, the list shows a sketch of the chosen canal: its gates, its water and levels and the reservoir's figure, without boats, side ponds or keys.

@@ -74,8 +74,12 @@ pub fn Sitting.press(edit self, key: Char) {
   } else if keys.part_for(key) is some(part) {
     @say(:refusal, "This canal has no {part} {key.upper_ascii()}.")
   } else {
-    @say(:refusal, "That key does nothing here. Press ? for help.")
+    @press_idle_key()
   }
+}
+
+pub fn Sitting.press_idle_key(edit self) {
+  @say(:refusal, "That key does nothing here. Press ? for help.")
 }
 
 spec fn after_key(position: Position, key: Char) -> Position? {

@@ -156,8 +156,14 @@ fn puzzle_page(edit app: App, rows: Size) {
   if is_letter_pressed('q') or ui.is_pressed(:escape) { app.show_list() }
   if app.sitting().game.now.is_solved() and ui.is_pressed(:enter) { app.open_next() }
   ui.on_event(event => {
-    :key(:char(key), :plain) = event else return false
-    app.sitting().press(key)
+    if event is :key(:char(key), :plain) {
+      app.sitting().press(key)
+    } else if is_key_for_page(event) and not app.sitting().game.now.is_solved() {
+      app.sitting().press_idle_key()
+    } else {
+      return false
+    }
+
     true
   })
 }
@@ -234,9 +240,13 @@ fn help_page(edit app: App) {
 }
 
 // Ctrl-C, Ctrl-L and Ctrl-Z are left to the library, which quits, redraws and suspends.
+fn is_key_for_page(event: tui.Event) -> Bool {
+  event is :key(_, _) and event is not :key(:char('c' | 'l' | 'z'), :ctrl)
+}
+
 fn on_any_key(handle: fn()) {
   ui.on_event(event => {
-    if event is not :key(_, _) or event is :key(:char('c' | 'l' | 'z'), :ctrl) { return false }
+    if not is_key_for_page(event) { return false }
     handle()
     true
   })
