@@ -27,6 +27,10 @@ pub type Sitting {
   // Every survey so far, so that none has to be made twice.
   surveys: Frozen<List<Survey>> = Frozen.of([]),
 }
+  // A warning's number of undos leads to a position that can be finished, in the game as it now
+  // stands. If the outlook gives no warning, this position can be.
+  claim if @outlook is some(known) { outlook.shows_way_out(known, @game) }
+
   // Only a key, an undo or a restart changes the game.
   claim every pub method except [press, undo, restart] { identical(@game, old @game) }
 
@@ -94,7 +98,8 @@ fn Sitting.play(edit self, move: Move) {
   }
 
   @game.play(move) catch refusal { return @say(:refusal, words.explain(refusal, before)) }
-  @outlook = @outlook?.after_move() else @recall()
+  proof game.one_more_undo(@game, old @game, @outlook?.undos else 0)
+  @outlook = @outlook?.after_move() else outlook.recall(@surveys.value, @game)
   @motion = Motion.of_move(before, move)
   @say(:plain, words.describe(move, before, @game.now))
   @coach()
@@ -112,7 +117,8 @@ pub fn Sitting.undo(edit self) {
   claim identical(@game, old @game) or game.is_one_step_after(old @game, @game)
 
   if not @game.undo() { return @say(:refusal, "There's nothing to undo.") }
-  @outlook = @outlook?.after_undo() else @recall()
+  proof game.one_more_undo(old @game, @game, max((@outlook?.undos else 0) - 1, 0))
+  @outlook = @outlook?.after_undo() else outlook.recall(@surveys.value, @game)
   @motion = none
   @say(:plain, "Undone.")
   @coach()
@@ -124,7 +130,7 @@ pub fn Sitting.restart(edit self) {
 
   if @game.now == @game.puzzle.start { return @say(:refusal, "This is the start already.") }
   @game.restart()
-  @outlook = @recall()
+  @outlook = outlook.recall(@surveys.value, @game)
   @motion = none
   @say(:plain, "Back to the start. U undoes that too.")
   @coach()
@@ -136,18 +142,10 @@ pub fn Sitting.learn(edit self, take survey: Survey) {
   @surveys.edit_value(surveys => surveys.push(survey))
 }
 
-fn Sitting.recall(self) -> Outlook? {
-  for survey in @surveys.value {
-    if survey.outlook_for(@game) is some(outlook) { return outlook }
-  }
-
-  none
-}
-
 // Returns none unless the game is known to be in a dead end.
 pub fn Sitting.warning(self) -> Text? {
-  outlook = try @outlook
-  if outlook.undos == 0 { none } else { words.dead_end(outlook.undos) }
+  undos = try @outlook?.undos
+  if undos == 0 { none } else { words.dead_end(undos) }
 }
 
 pub fn Sitting.hint(edit self) { @say(:hint, @hint_text()) }

@@ -52,6 +52,13 @@ pub fn Game.undo(edit self) -> Bool {
     if is_one_step_after(old self, earlier) { result and identical(self, earlier) }
   }
 
+  // It's the step that `after_undos` counts.
+  claim if after_undos(old self, 1) is some(earlier) {
+    result and identical(self, earlier)
+  } else {
+    not result
+  }
+
   // With nothing to undo, nothing changes.
   claim result == (old @history is not :empty)
   claim result or identical(self, old self)
@@ -67,4 +74,20 @@ pub spec fn is_one_step_after(later: Game, earlier: Game) -> Bool {
     and later.history is :before(position, rest)
     and identical(position.value, earlier.now)
     and identical(rest.value, earlier.history)
+}
+
+// The game after this many undos, or none if its history isn't that long.
+pub spec fn after_undos(game: Game, undos: Int) -> Game? {
+  if undos <= 0 { return game }
+  later = try after_undos(game, undos - 1)
+  :before(position, rest) = later.history else return none
+  Game { puzzle: later.puzzle, now: position.value, history: rest.value }
+}
+
+// After a step, it takes one more undo to get back to the same game.
+pub proof fn one_more_undo(later: Game, earlier: Game, undos: Int) {
+  require is_one_step_after(later, earlier) and undos >= 0
+  claim identical(after_undos(later, undos + 1), after_undos(earlier, undos))
+
+  if undos > 0 { one_more_undo(later, earlier, undos - 1) }
 }
