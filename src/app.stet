@@ -73,6 +73,9 @@ pub fn Sitting.press(edit self, key: Char) {
       old @best
     }
 
+  // Only the first puzzle's coach makes a key wait for a search.
+  claim if not old @is_coached { Outlook.of never called }
+
   if keys.move_for(@game.now.canal.value, key) is some(move) {
     @play(move)
   } else if keys.part_for(key) is some(part) {
@@ -148,7 +151,13 @@ pub fn Sitting.warning(self) -> Text? {
   if undos == 0 { none } else { words.dead_end(undos) }
 }
 
-pub fn Sitting.hint(edit self) { @say(:hint, @hint_text()) }
+pub fn Sitting.hint(edit self) {
+  // Asking again makes no search.
+  claim @outlook is not none
+  claim if old @outlook is not none { Outlook.of never called }
+
+  @say(:hint, @hint_text())
+}
 
 fn Sitting.coach(edit self) {
   if @is_coached and not @game.now.is_solved() { @notice.text.add(" {@hint_text()}") }
