@@ -529,3 +529,14 @@ test "an answer that comes after the game has changed isn't shown" {
   _ = player.types(each("u", "d", "r", "q\x1b[A\r"))
   expect undos_shown(player.waits(2)) == 0
 }
+
+test "no warning shows on the way to the last puzzle's target, or once it's met" {
+  set_time_limit(120s)
+  var player = Player.new(12, (80, 22))
+  for key in "g3gcvf3fbg4gcd3dvs3sjkza3aa1aa2akjf4fxs1scd4dd1ds2sd2dvf1ff2fbg1gg2gs4sza4".chars {
+    expect not player.types("{key}").contains("No way")
+  }
+
+  screen = player.pauses_after("")
+  expect screen.contains("You used 960 m³") and not screen.contains("No way")
+}
