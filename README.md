@@ -17,7 +17,7 @@ It needs a window of at least 80 by 22, and looks best with 256 colors or more. 
 | H, W, ? | Gives a hint, shows the program meeting the target, explains the rules |
 | Q or Esc | Goes back to the list, where Q quits |
 
-The picture shows each key beside what it works. To solve the first puzzle, press Enter and then type `a1axs1`.
+The picture shows each key beside what it works. To solve the first puzzle, press Enter and then type `a1axs1`. If a puzzle can no longer be finished, a warning at the top of the picture says how many times to undo.
 
 ## What's proved
 These hold on any canal that can be laid out, and not just on the twelve. They're about calls that return, so they don't rule out a crash or an endless loop.
@@ -42,8 +42,14 @@ These hold on any canal that can be laid out, and not just on the twelve. They'r
 - Hints, animation and going from page to page leave each puzzle's game and history alone.
 - Your best result is the least water with which you've finished, and an undo or a restart keeps it. Its stars are only tested.
 
+**Dead ends**
+- Undoing as often as the warning says reaches a position that can be finished. That's true of the game as it stands, whatever you've done since the search began. That no fewer undos would do is only tested, and so is showing the number.
+- The game is only taken to be clear of a dead end if there's a route from its position that finishes. That the search is started, and ends in time, is only tested.
+- A warning leaves your game, your undo history and your best result alone.
+- After the first puzzle, which is coached, a key for a gate, a paddle or a boat never runs the search. A hint doesn't if the answer is already known, as it is right after another hint.
+
 ## What's checked as it runs
-Opening a puzzle solves it. The route is then played from the start by the function that plays your moves, and the water that it draws becomes the target. If there were no route, or it didn't finish, the puzzle wouldn't open. A hint's route is checked in the same way.
+Opening a puzzle solves it. The route is then played from the start by the function that plays your moves, and the water that it draws becomes the target. If there were no route, or it didn't finish, the puzzle wouldn't open. A hint's route is checked in the same way, and so is the route that a warning's undos lead back to.
 
 The check itself is proved: every puzzle that opens has a route from its untouched start, in which the rules allow each move, every boat gets through, and exactly the target leaves the reservoir.
 
@@ -51,10 +57,13 @@ The check itself is proved: every puzzle that opens has a route from its untouch
 - All twelve puzzles have a route, and typing its keys meets the target.
 - No target can be beaten. That's tested by trying every move in each of the twelve.
 - The solver finds the least water from other positions too. That's compared with trying every move on small canals, with locks on one side or both, with and without a limit on berths, and from the middle of a game.
+- A warning means that there's no way to finish, and fewer undos wouldn't give one. That's compared with trying every move, in random play on small hills and in the first nine puzzles.
+- In the last puzzle, which takes the longest to search, the built program warns within two seconds, keys don't wait for it, and asking for a hint again costs no wait.
 - Following the hints meets the target in all twelve. After stray moves, it uses the water that they forecast.
 - A canal has the locks, rises and side ponds that its plan asks for, stepping down from the summit to the rivers.
 - Whatever you're told fits the narrowest window. That's tried in every position of the first puzzle, which has the most to say, and at random in all but the last of the others.
+- Each boat's number and length show in every queue that can form, at three sizes of window, and a warning hides no key, level or boat.
 - The wording, the keys, the stars, and everything else on the screen.
 
 ## The code
-In src/, canal.stet and rules.stet have the rules, account.stet the water's account, solver.stet and puzzles.stet the targets, and game.stet the undo. app.stet has the state of the interface, words.stet what it says, and view.stet the pages and their keys. scene.stet draws the canal.
+In src/, canal.stet and rules.stet have the rules, account.stet the water's account, solver.stet and puzzles.stet the targets, and game.stet the undo. outlook.stet finds dead ends, and lookout.stet runs it on another thread. app.stet has the state of the interface, words.stet what it says, and view.stet the pages and their keys. scene.stet draws the canal.
