@@ -9,7 +9,7 @@ import ./rules { Flow, Position }
 import ./scenery
 import ./words
 
-const water = paint(:water, 0x1f62ad)
+pub const water = paint(:water, 0x1f62ad)
 const surface = paint(:water, 0x58a6e8)
 const foam = paint(:water, 0xe4f4ff)
 const earth = paint(:earth, 0x54402c)

@@ -241,6 +241,7 @@ test "at any size the list shows each gate, and each pool's water above its leve
   var player = Player { app: App.new(), session: ui.Session.new((width, each(22..=34))) }
   for setting in puzzles.settings {
     (preview, _) = player.types("").cut_text("Your best")
+    runs = player.frame().runs()
     canal = Canal.new(setting.plan)
     rows = preview.lines().map(line => line.pad_end(width).char_list())
     basins = layout.Layout.new(canal, width, layout.min_rows).basins
@@ -250,7 +251,9 @@ test "at any size the list shows each gate, and each pool's water above its leve
       bed = try rows.find_last_where(
         row => text_between(row, basin.left, basin.right).contains(level)
       )
-      expect rows[bed - 1][basin.left..basin.right].any(char => char is '~' | '▄')
+      styles = runs[bed - 1].flat_map(run => List.filled(run.text.char_count(), run.style))
+      above = styles[basin.middle()]
+      expect [above.color, above.background].has(scene.water.color.color())
       if pool < canal.gate_count { expect rows.any(row => row[basin.right] == '█') }
     }
 
