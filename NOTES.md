@@ -1,7 +1,7 @@
 # Notes
 
 ## Open questions about the spec
-None. The owner wants results kept between runs, but that's left for a later ticket, so nothing is saved yet and every puzzle is open from the start.
+- If a save couldn't be read at the start and can be later, should this run's play be merged into it? For now it isn't: the save is left alone, and the run goes on saying "Not saved".
 
 ## Rules that must always hold
 1. Water only runs from higher to lower.
@@ -14,6 +14,9 @@ None. The owner wants results kept between runs, but that's left for a later tic
 8. If I'm told that there's no way to finish, there is none, and if there is none, I'm told.
 9. Undoing as often as the warning says lets me finish, and undoing less often doesn't.
 10. A warning never changes my game, my undo history or my best result.
+11. Quitting and starting again changes no game, undo history or best result.
+12. Whatever a save holds, I'm never given a position or a result that the rules don't allow.
+13. Nothing that was saved is lost unless I ask, and I'm told whenever my play isn't being saved.
 
 ## Other rules that a player would notice
 - Each puzzle has its own reservoir, with less in it than the one before.
@@ -24,11 +27,23 @@ None. The owner wants results kept between runs, but that's left for a later tic
 - Boats only go forward and water only goes down, so a puzzle can reach a dead end. The screen then says, unasked, "No way to finish: undo 5 times." or "undo once.", and a hint gives the same number. Moves are still allowed, and only missing the target isn't a dead end.
 - That warning may come up to two seconds after the last key, but it's never out of date, and no move waits for it. It stays while it's true, and hides no key, level, boat or message.
 - Boats share a lock if they face the same way and total at most 21 m. They can leave in any order. Some summits have a limited number of berths.
-- Boats that don't fit in line lie in another line behind, drawn higher, so each one's number and whole length show. At the summit they can cover part of the reservoir's bowl, but not its figure.
+- Every boat floats on its own pool's water, with its number and whole length showing. Each pool is drawn wide enough for its longest queue in one line, so a busy canal's boats are drawn smaller.
 - Only water is scored. Moves, undo and hints are free, and nothing evaporates during a puzzle.
 - The target earns three stars, up to half as much again earns two, and any other finish earns one. The best result stays after an undo or a restart.
 - In an unfinished puzzle, every key that does nothing says so. In a finished one, Tab, the arrows and other keys that aren't characters leave the result showing.
 - A finished puzzle takes no more moves until it's undone or restarted. A restart can be undone.
-- Each puzzle is kept as it was left until the program ends. Watching the target met doesn't change it or earn stars.
-- In a window of fewer than 32 rows, the list shows a sketch of the chosen canal: its gates, its water and levels and the reservoir's figure, without boats, side ponds or keys.
+- Every puzzle is open from the start, and is kept as it was left. Watching the target met doesn't change it or earn stars.
+- In a window of fewer than 33 rows, the list shows a sketch of the chosen canal: its gates, its water and levels and the reservoir's figure, without boats, side ponds or keys.
 - The first puzzle gives a hint after every move.
+
+## Keeping the summer
+- Each puzzle's game, whole undo history and best result are saved, and so is which puzzle was last opened. The program starts on the list with that one chosen. Moving up and down the list isn't a change.
+- Each change is saved within a second, and everything is saved on Q, Ctrl-C, SIGTERM or closing the terminal. A kill loses that last second at most. No key waits for the disk.
+- With all twelve puzzles played and 100,000 moves of history, the list shows within two seconds.
+- A puzzle whose game is neither finished nor at its start is marked "in hand". The list sums up the best results against the targets of just those puzzles, as in "Summer: 2 of 12 finished, 5 of 36 stars, 920 m³ against 680", with commas in thousands. With none it's "Summer: 0 of 12 finished". All twelve rows and the preview show at 80 by 22.
+- N on the list asks "Forget this summer? Y forgets it, any other key keeps it." Y clears everything, in the save too, and chooses puzzle 1. Any other key only drops the question, except that Ctrl-C, Ctrl-L and Ctrl-Z quit, redraw and suspend as they do everywhere.
+- A save is damaged if it makes no sense, or holds anything that legal moves from the start couldn't give. One file holds all twelve puzzles, so all start afresh. It's kept under a new name, byte for byte, and is never replaced or removed. For that run the list says "A damaged save was set aside."
+- If the folder can't be read or written, play goes on. Every page's title bar says "Not saved" until a save succeeds, and the list's gives the reason. Each change tries again, and so does quitting. A sound save that this run neither loaded nor wrote is never overwritten, even by N.
+- Quitting in any of those four ways with changes unsaved says so on standard error, and exits with 1.
+- A second copy on the same folder leaves the screen and the save alone, prints "canal: this summer is already open in another window" on standard error, and exits with 1. A copy that was killed blocks nothing.
+- Tests never touch a player's own save.
