@@ -70,10 +70,12 @@ fn Layout.of_reaches(
   base_y: Int,
   summit_depth: Int,
 ) -> Layout {
+  gate_width = if columns >= 120 { 2 } else { 1 }
+  largest_scale = (columns - canal.gate_count * gate_width) / longest_queues(canal).sum()
   var layout = Layout {
     columns,
-    gate_width: if columns >= 120 { 2 } else { 1 },
-    boat_scale: min(columns / (canal.gate_count * 4 + 4), columns / 16),
+    gate_width,
+    boat_scale: min(min(columns / (canal.gate_count * 4 + 4), columns / 16), largest_scale),
     summit_level: canal.pools[canal.summit()].high,
     summit_y,
     base_y,
@@ -87,24 +89,45 @@ pub fn Layout.y_of(self, level: Int) -> Int {
   @base_y - ((@base_y - @summit_y) * level + @summit_level / 2) / @summit_level
 }
 
-// A lock just fits its boats. The rest of the width goes to the rivers and the summit, as 3 to 4.
-fn Layout.add_reaches(edit self, canal: Canal, summit_depth: Int) {
-  reaches = canal.pools[..canal.gate_count + 1]
-  lock_width = lock_length * @boat_scale + 2
-  open_width = @columns
-    - canal.gate_count * @gate_width
-    - reaches.count(pool => pool.kind is :lock) * lock_width
-  rivers = reaches.count(pool => pool.kind is :river)
-  river_width = open_width * 3 / (rivers * 3 + 4)
-
-  var left = 0
-  for pool in reaches {
-    (width, depth) = match pool.kind {
-      :summit => (open_width - rivers * river_width, summit_depth)
-      :river => (river_width, 3)
-      else => (lock_width, 3)
+// The total length of the boats that can wait in each river, lock or summit at once. A pool is
+// never drawn shorter than a lock, so that its level can be written under it.
+fn longest_queues(canal: Canal) -> List<Int> {
+  List.filled_by(canal.gate_count + 1, pool => {
+    visitors = canal.boats.filter(boat => canal.destination(boat.heading) != pool)
+    lengths = visitors.map(boat => Int(boat.length)).sorted()
+    match canal.pools[pool].kind {
+      :lock => lock_length
+      :summit => max(lengths.last_items(canal.berths else lengths.size).sum(), lock_length)
+      :river | :pond => max(lengths.sum(), lock_length)
     }
+  })
+}
 
+// Each pool has room for its longest queue, in one line. If there are columns to spare, each lock
+// gets two, and the rest bring the rivers and the summit as near as they can to 3 to 4.
+fn Layout.reach_widths(self, canal: Canal) -> List<Int> {
+  var widths = longest_queues(canal).map(length => length * @boat_scale)
+  room = @columns - canal.gate_count * @gate_width
+  pools = List.filled_by(widths.size, pool => pool)
+  locks = pools.filter(pool => canal.pools[pool].kind is :lock)
+  margin = min((room - widths.sum()) / locks.size, 2)
+  for lock in locks { widths[lock] += margin }
+
+  others = pools.filter(pool => not locks.has(pool))
+  while widths.sum() < room {
+    tightest = others.min_by(pool => widths[pool] * if pool == canal.summit() { 3 } else { 4 })
+      else panic("every canal has a summit")
+    widths[tightest] += 1
+  }
+
+  widths
+}
+
+fn Layout.add_reaches(edit self, canal: Canal, summit_depth: Int) {
+  var left = 0
+  for at, width in @reach_widths(canal) {
+    pool = canal.pools[at]
+    depth = if pool.kind is :summit { summit_depth } else { 3 }
     @basins.push(Basin { left, right: left + width, floor: (@y_of(pool.low) + depth).round_up(2) })
     left += width + @gate_width
   }
@@ -147,21 +170,13 @@ pub fn Layout.boat_width(self, canal: Canal, boat: Size) -> Int {
   canal.boats[boat].length * @boat_scale
 }
 
-// Where a boat lies. Line 0 is the nearest, and each one after it is behind the one before.
-pub data Mooring { left: Int, line: Size = 0 }
-
-// How far a boat is drawn above the water's surface, so that it shows over the lines in front.
-pub fn Layout.lift(self, mooring: Mooring) -> Int { mooring.line * (@boat_height() + 2) }
-
-// Returns one for each boat. A boat that's through is off the edge of the picture.
-pub fn Layout.moorings(self, position: Position) -> List<Mooring> {
+// Returns each boat's left edge. A boat that's through is off the edge of the picture.
+pub fn Layout.moorings(self, position: Position) -> List<Int> {
   canal = position.canal.value
-  var moorings = List.filled_by(canal.boats.size, boat => Mooring {
-    left: if canal.boats[boat].heading is :east {
-      @columns + 1
-    } else {
-      -1 - @boat_width(canal, boat)
-    },
+  var moorings = List.filled_by(canal.boats.size, boat => if canal.boats[boat].heading is :east {
+    @columns + 1
+  } else {
+    -1 - @boat_width(canal, boat)
   })
 
   for pool in 0..=canal.gate_count {
@@ -170,42 +185,20 @@ pub fn Layout.moorings(self, position: Position) -> List<Mooring> {
       if place == pool and not position.has_arrived(boat) { waiting.push(boat) }
     }
 
-    basin = @basins[pool]
-    for line, in_line in @lines_of(canal, waiting, basin) {
-      // Boats queue for the gate ahead of them, with the lowest number in front.
-      boats = in_line.sorted_by(boat => if canal.boats[boat].heading is :west {
-        (0, Int(boat))
-      } else {
-        (1, -boat)
-      })
+    // Boats queue for the gate ahead of them, with the lowest number in front.
+    boats = waiting.sorted_by(boat => if canal.boats[boat].heading is :west {
+      (0, Int(boat))
+    } else {
+      (1, -boat)
+    })
 
-      westbound = boats.count(boat => canal.boats[boat].heading is :west)
-      for at, left in moor(basin, boats.map(boat => @boat_width(canal, boat)), westbound) {
-        moorings[boats[at]] = Mooring { left, line }
-      }
+    westbound = boats.count(boat => canal.boats[boat].heading is :west)
+    for at, left in moor(@basins[pool], boats.map(boat => @boat_width(canal, boat)), westbound) {
+      moorings[boats[at]] = left
     }
   }
 
   moorings
-}
-
-// Puts each boat in the nearest line that has room for it. The lines behind are level with the
-// gates' keys, so they leave a column free at each end.
-fn Layout.lines_of(self, canal: Canal, boats: [Size], basin: Basin) -> List<List<Size>> {
-  var lines = List<List<Size>>()
-  for boat in boats {
-    var line = 0
-    while line < lines.size {
-      room = basin.right - basin.left - if line == 0 { 0 } else { 2 }
-      if (lines[line] + [boat]).sum(each => @boat_width(canal, each)) <= room { break }
-      line += 1
-    }
-
-    if line == lines.size { lines.push([]) }
-    lines[line].push(boat)
-  }
-
-  lines
 }
 
 // Places a line of boats from west to east, of which the first few wait at the basin's west end.

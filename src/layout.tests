@@ -22,8 +22,7 @@ fn check_room(columns: Int, rows: Int) {
       }
     }
 
-    for boat, mooring in layout.moorings(Position.new(canal)) {
-      left = mooring.left
+    for boat, left in layout.moorings(Position.new(canal)) {
       basin = layout.basins[canal.origin(canal.boats[boat].heading)]
       expect basin.left <= left and left + layout.boat_width(canal, boat) <= basin.right
     }
@@ -36,15 +35,10 @@ test "every puzzle has room at any size" (columns: Columns, rows: Rows) {
   check_room(columns, rows)
 }
 
-test "boats lie in line if they fit, and in a line behind if they don't" {
+test "boats lie in one line, each at the end that it's heading for" {
   basin = Basin { left: 10, right: 30, floor: 0 }
   expect moor(basin, [4, 8], 1) == [11, 21]
 
   canal = Canal.new(puzzles.settings[11].plan)
-  expect Layout.new(canal, 80, 17).moorings(Position.new(canal)) == [
-    Mooring { left: 5 },
-    Mooring { left: 2 },
-    Mooring { left: 69 },
-    Mooring { left: 69, line: 1 },
-  ]
+  expect Layout.new(canal, 80, 17).moorings(Position.new(canal)) == [3, 0, 62, 71]
 }

@@ -255,14 +255,8 @@ fn Stage.draw_flow(self, edit picture: Canvas, flow: Flow, frame: Size) {
 
 fn Stage.draw_boats(self, edit picture: Canvas) {
   (from, to) = (@layout.moorings(@before), @layout.moorings(@position))
-
-  // The farthest line comes first, so that nearer boats cover the water that it lies on.
-  for boat in List.filled_by(to.size, boat => boat).sorted_by(boat => -to[boat].line) {
-    left = between(from[boat].left, to[boat].left, @progress)
-    surface_y = @surface_y(@position.places[boat])
-    waterline = surface_y - between(@layout.lift(from[boat]), @layout.lift(to[boat]), @progress)
-    picture.fill(left, waterline, left + @layout.boat_width(@canal, boat), surface_y, surface)
-    @draw_boat(edit picture, boat, left, waterline)
+  for boat, place in @position.places {
+    @draw_boat(edit picture, boat, between(from[boat], to[boat], @progress), @surface_y(place))
   }
 }
 
@@ -278,7 +272,9 @@ fn Stage.draw_boat(self, edit picture: Canvas, boat: Size, left: Int, waterline:
     (left + foredeck, left + width)
   }
 
-  picture.fill(left, waterline, left + width, waterline + 1, hull)
+  // The bow overhangs the water, so that the hulls in a queue don't run together.
+  keel_left = if is_eastbound { left } else { left + 1 }
+  picture.fill(keel_left, waterline, keel_left + width - 1, waterline + 1, hull)
   picture.dot(if is_eastbound { left + width - 1 } else { left }, waterline - 1, hull)
   picture.fill(cabin_left, waterline - height, cabin_right, waterline, livery)
   picture.fill(cabin_left, waterline - height - 1, cabin_right, waterline - height, white_paint)

@@ -104,6 +104,52 @@ fn check_lengths(position: Position, columns: Size, rows: Size) {
   }
 }
 
+// Each boat's hull is where its own pool's surface would be, with that pool's water under all of
+// it.
+fn check_afloat(position: Position, columns: Size, rows: Size) {
+  var frame = Frame.new((columns, rows))
+  draw(position, columns, rows).show(edit frame)
+  canal = position.canal.value
+  places = Layout.new(canal, columns, rows)
+  lines = frame.text().lines().map(line => "{line}")
+  styles =
+    frame.runs().map(row => row.flat_map(run => List.filled(run.text.char_count(), run.style)))
+  for boat, left in places.moorings(position) {
+    if position.has_arrived(boat) { continue }
+    (basin, right) = (places.basins[position.places[boat]], left + places.boat_width(canal, boat))
+    expect basin.left <= left and right <= basin.right
+
+    waterline = places.y_of(position.levels[position.places[boat]])
+    tag_row = lines.find_last_where(line => line.contains(boat_tag(canal, boat)))
+    expect tag_row == (waterline - places.boat_height() / 2 - 1) / 2
+    for x in left + 1..right - 1 {
+      expect colors_at(styles, x, waterline).has(hull.color.color())
+    }
+
+    for x in left..right {
+      expect colors_at(styles, x, waterline + 1).has(water.color.color())
+    }
+  }
+}
+
+// The two colors of the cell that holds this pixel.
+fn colors_at(styles: [List<tui.Style>], x: Int, y: Int) -> List<tui.Color> {
+  [styles[y / 2][x].color, styles[y / 2][x].background]
+}
+
+test "the boats of puzzles 7 and 10 wait afloat, and all four of puzzle 5 float in the summit" {
+  check_afloat(start_of(puzzles.settings[6]), 80, 17)
+  check_afloat(start_of(puzzles.settings[9]), 80, 17)
+
+  var position = start_of(puzzles.settings[4])
+  for key in "a13axs13sza24axs24".chars {
+    position.play(try keys.move_for(position.canal.value, key))
+  }
+
+  expect position.places.all(place => place == position.canal.summit())
+  check_afloat(position, 80, 17)
+}
+
 // Returns a position for each group of boats that can be in each pool, given enough water.
 fn every_queue(setting: puzzles.Setting) -> List<Position> {
   plan = Plan { ..setting.plan, reservoir: puzzles.reservoir_capacity }
@@ -127,12 +173,13 @@ fn every_queue(setting: puzzles.Setting) -> List<Position> {
   found
 }
 
-test "in every queue that can form, each boat shows its number and its length" {
+test "in every queue that can form, each boat is afloat and shows its number and its length" {
   set_time_limit(120s)
   for position in every_queue(puzzles.settings[each(0..puzzles.settings.size)]) {
     for (columns, rows) in [(80, 17), (99, 19), (121, 30)] {
       check_labels(position, columns, rows)
       check_lengths(position, columns, rows)
+      check_afloat(position, columns, rows)
     }
   }
 }
@@ -147,4 +194,5 @@ test "and so do the boats that wait at the start, at any size" (
 ) {
   check_labels(start_of(puzzles.settings[number]), columns, rows)
   check_lengths(start_of(puzzles.settings[number]), columns, rows)
+  check_afloat(start_of(puzzles.settings[number]), columns, rows)
 }

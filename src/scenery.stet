@@ -31,11 +31,12 @@ pub fn draw(edit picture: Canvas, canal: Canal, layout: Layout, beat: Size) {
     }
   }
 
-  // The keeper lives by the river, where there's room.
+  // The keeper lives by the river, where there's room, and far enough up the bank to clear the
+  // boats.
   river = layout.basins[if canal.summit() == 0 { canal.gate_count } else { 0 }]
   if river.right - river.left >= 20 {
     x = if river.left == 0 { 5 } else { river.right - 6 }
-    stamp(edit picture, cottage, x, river.floor - 7, drought)
+    stamp(edit picture, cottage, x, river.floor - 9, drought)
   }
 }
 
