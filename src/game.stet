@@ -2,9 +2,12 @@
 import ./puzzles { Puzzle }
 import ./rules { Move, Position, Refusal }
 
-// Earlier positions, the latest first. The screen's library copies the whole state at each key, and
-// this is as cheap to copy after a million moves as after one.
-type History = empty | before(Frozen<Position>, Frozen<History>)
+// What one undo takes back.
+pub type Step = move(Move) | restart
+
+// Earlier positions, the latest first, each with the step that left it. The screen's library copies
+// the whole state at each key, and this is as cheap to copy after a million moves as after one.
+type History = empty | before(Frozen<Position>, Step, Frozen<History>)
 
 pub type Game {
   pub readonly puzzle: Frozen<Puzzle>,
@@ -30,18 +33,18 @@ pub fn Game.play(edit self, move: Move) fails Refusal {
 
   var next = copy @now
   next.play(move)
-  @go_to(next)
+  @go_to(next, :move(move))
 }
 
 // Goes back to the start. That can be undone like a move.
 pub fn Game.restart(edit self) {
   claim is_one_step_after(self, old self) and identical(@now, @puzzle.start)
 
-  @go_to(@puzzle.start)
+  @go_to(@puzzle.start, :restart)
 }
 
-fn Game.go_to(edit self, take next: Position) {
-  @history = :before(Frozen.of(replace(edit @now, next)), Frozen.of(@history))
+fn Game.go_to(edit self, take next: Position, step: Step) {
+  @history = :before(Frozen.of(replace(edit @now, next)), step, Frozen.of(@history))
 }
 
 // Returns false if there's nothing to undo.
@@ -63,15 +66,52 @@ pub fn Game.undo(edit self) -> Bool {
   claim result == (old @history is not :empty)
   claim result or identical(self, old self)
 
-  :before(position, rest) = @history else return false
+  :before(position, _, rest) = @history else return false
   @now = copy position.value
   @history = copy rest.value
   true
 }
 
+// Every step from the start, the earliest first.
+pub fn Game.steps(self) -> List<Step> {
+  var steps = List<Step>(), history = copy @history
+  while history is :before(_, step, rest) {
+    steps.push(step)
+    history = copy rest.value
+  }
+
+  steps.reversed()
+}
+
+// Plays a game again from the start. Returns none if a player couldn't have taken these steps.
+pub fn replay(puzzle: Frozen<Puzzle>, steps: [Step]) -> Game? {
+  var game = Game.new(puzzle)
+  for step in steps {
+    if not game.take_step(step) { return none }
+  }
+
+  game
+}
+
+// A finished puzzle takes no more moves, and there's no restart at the start.
+fn Game.take_step(edit self, step: Step) -> Bool {
+  match step {
+    :move(move) => {
+      if not @now.has(move) or @now.is_solved() { return false }
+      @play(move) catch _ { return false }
+    }
+    :restart => {
+      if @now == @puzzle.start { return false }
+      @restart()
+    }
+  }
+
+  true
+}
+
 pub spec fn is_one_step_after(later: Game, earlier: Game) -> Bool {
   identical(later.puzzle, earlier.puzzle)
-    and later.history is :before(position, rest)
+    and later.history is :before(position, _, rest)
     and identical(position.value, earlier.now)
     and identical(rest.value, earlier.history)
 }
@@ -80,7 +120,7 @@ pub spec fn is_one_step_after(later: Game, earlier: Game) -> Bool {
 pub spec fn after_undos(game: Game, undos: Int) -> Game? {
   if undos <= 0 { return game }
   later = try after_undos(game, undos - 1)
-  :before(position, rest) = later.history else return none
+  :before(position, _, rest) = later.history else return none
   Game { puzzle: later.puzzle, now: position.value, history: rest.value }
 }
 

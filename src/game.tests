@@ -29,3 +29,26 @@ test "undo has no limit" {
 
   expect undone == 100_000
 }
+
+test "playing a game's steps again gives the same game, with its whole history" {
+  var game = game_of(7)
+  for move in copy game.puzzle.route { game.play(move) }
+  game.restart()
+  game.play(:gate(0))
+  game.play(:gate(0))
+  expect game.undo()
+
+  expect game.steps().last_items(2) == [Step.restart, Step.move(:gate(0))]
+  expect replay(game.puzzle, game.steps()) == game
+}
+
+test "steps that a player couldn't have taken give no game" {
+  puzzle = copy game_of(1).puzzle
+  finish = puzzle.route.map(move => Step.move(move))
+  expect replay(puzzle, finish) is not none
+
+  expect replay(puzzle, [:move(:gate(1))]) is none  // The levels differ.
+  expect replay(puzzle, [:move(each(Move.gate(2), Move.paddle(2), Move.boat(1)))]) is none
+  expect replay(puzzle, [:restart]) is none
+  expect replay(puzzle, finish + [Step.move(:gate(1))]) is none
+}
