@@ -5,6 +5,7 @@ import ./motion { Motion }
 import ./outlook { Outlook, Survey }
 import ./puzzles { Puzzle }
 import ./rules { Move, Position }
+import ./summer { Progress, Summer }
 import ./words
 
 pub type Tone = welcome | plain | hint | refusal
@@ -12,7 +13,7 @@ pub type Tone = welcome | plain | hint | refusal
 // What the player was last told.
 pub data Notice { tone: Tone, text: Text }
 
-// A puzzle that has been opened. It's kept as it was left until the program ends.
+// A puzzle that has been opened. It's kept as it was left.
 pub type Sitting {
   pub readonly game: Game,
   pub readonly notice: Notice,
@@ -20,8 +21,9 @@ pub type Sitting {
   is_coached: Bool,
   // The last change, for as long as the picture is still catching up with it.
   pub readonly motion: Motion? = none,
-  // The least water with which the player has finished.
-  pub readonly best: Int? = none,
+  // The player's finished game that used the least water. A save needs its moves, to show that the
+  // result is a real one.
+  pub readonly best: Game? = none,
   // This is none until the game, as it now stands, has been surveyed.
   pub readonly outlook: Outlook? = none,
   // Every survey so far, so that none has to be made twice.
@@ -35,21 +37,35 @@ pub type Sitting {
   claim every pub method except [press, undo, restart] { identical(@game, old @game) }
 
   // Only a key changes the best result, so it stays after an undo or a restart.
-  claim every pub method except [press] { @best == old @best }
+  claim every pub method except [press] { identical(@best, old @best) }
 
 pub fn Sitting.new(take puzzle: Frozen<Puzzle>, is_coached: Bool = false) -> Sitting {
   claim identical(result.game.now, (old puzzle).start) and result.best is none
 
-  var sitting = Sitting {
-    game: Game.new(puzzle),
-    notice: Notice { tone: :welcome, text: words.welcome },
-    is_coached,
+  Sitting.resume(Progress { game: Game.new(puzzle), best: none }, is_coached)
+}
+
+// Only the start is surveyed, which takes no search. A later position is left to the lookout.
+pub fn Sitting.resume(take progress: Progress, is_coached: Bool) -> Sitting {
+  Progress { game: left, best } = take progress
+  notice = if left.can_undo() {
+    Notice { tone: :plain, text: "It's just as you left it." }
+  } else {
+    Notice { tone: :welcome, text: words.welcome }
   }
 
-  sitting.learn(Survey.of(sitting.game))
+  var sitting = Sitting { game: left, best, notice, is_coached }
+  sitting.learn(Survey.of(Game.new(sitting.game.puzzle)))
   sitting.coach()
   sitting
 }
+
+pub fn Sitting.progress(self) -> Progress? {
+  if @game.can_undo() or @best is not none { Progress { game: @game, best: @best } } else { none }
+}
+
+// The least water with which the player has finished.
+pub fn Sitting.least_water(self) -> Int? { @best?.now.water_used() }
 
 fn Sitting.say(edit self, tone: Tone, text: Str) { @notice = Notice { tone, text } }
 
@@ -62,15 +78,15 @@ pub fn Sitting.press(edit self, key: Char) {
   claim if after_key(old @game.now, key) is some(next) {
     identical(@game.now, next) and game.is_one_step_after(@game, old @game)
   } else {
-    identical(@game, old @game) and @best == old @best
+    identical(@game, old @game) and identical(@best, old @best)
   }
 
   // A finish is kept as the best result unless an earlier one used less water.
-  claim @best
+  claim @least_water()
     == if after_key(old @game.now, key) is some(next) and next.is_solved() {
-      min((old @best) else next.water_used(), next.water_used())
+      min((old self).least_water() else next.water_used(), next.water_used())
     } else {
-      old @best
+      (old self).least_water()
     }
 
   // Only the first puzzle's coach makes a key wait for a search.
@@ -106,10 +122,8 @@ fn Sitting.play(edit self, move: Move) {
   @motion = Motion.of_move(before, move)
   @say(:plain, words.describe(move, before, @game.now))
   @coach()
-  if @game.now.is_solved() {
-    used = @game.now.water_used()
-    @best = min(@best else used, used)
-  }
+  is_beaten = @least_water() is some(least) and least <= @game.now.water_used()
+  if @game.now.is_solved() and not is_beaten { @best = @game }
 }
 
 pub fn Sitting.undo(edit self) {
@@ -194,6 +208,7 @@ pub type Page = list | puzzle | help | demonstration(Demonstration)
 pub type App {
   pub page: Page = :list,
   pub readonly selected: Size = 0,
+  last_opened: Size? = none,
   // One for each puzzle. Opening a puzzle solves it, so that waits until it's wanted.
   pub readonly sittings: List<Sitting?>,
 }
@@ -203,7 +218,23 @@ pub type App {
       and every at, kept in old @sittings { kept is none or identical(@sittings[at], kept) }
   }
 
-pub fn App.new() -> App { App { sittings: puzzles.settings.map(_ => none) } }
+pub fn App.new() -> App { App.resume(Summer {}) }
+
+// Starts on the list, with the puzzle that was last opened chosen.
+pub fn App.resume(kept: Summer) -> App {
+  var sittings = List<Sitting?>()
+  for at, progress in kept.puzzles {
+    sittings.push(
+      if progress is some(made) { Sitting.resume(made, is_coached: at == 0) } else { none }
+    )
+  }
+
+  App { selected: kept.last_opened else 0, last_opened: kept.last_opened, sittings }
+}
+
+pub fn App.summer(self) -> Summer {
+  Summer { last_opened: @last_opened, puzzles: @sittings.map(sitting => sitting?.progress()) }
+}
 
 // Moves up or down the list, and round from one end to the other.
 pub fn App.move_selection(edit self, step: Int) {
@@ -216,6 +247,7 @@ pub fn App.open_selected(edit self) {
     @sittings[@selected] = Sitting.new(puzzle, is_coached: @selected == 0)
   }
 
+  @last_opened = @selected
   @page = :puzzle
 }
 

@@ -26,7 +26,7 @@ fn Sitting.follow_hints(edit self, water: Int) {
     expect @notice.tone is :plain
   }
 
-  expect @game.now.is_solved() and @game.now.water_used() == water and @best == water
+  expect @game.now.is_solved() and @game.now.water_used() == water and @least_water() == water
 }
 
 test "following the hints from the start meets every puzzle's target" {

@@ -47,6 +47,8 @@ fn Game.go_to(edit self, take next: Position, step: Step) {
   @history = :before(Frozen.of(replace(edit @now, next)), step, Frozen.of(@history))
 }
 
+pub fn Game.can_undo(self) -> Bool { @history is not :empty }
+
 // Returns false if there's nothing to undo.
 pub fn Game.undo(edit self) -> Bool {
   // Whatever game this one is a step after, it becomes that game again. That one's history comes

@@ -101,7 +101,7 @@ fn list_page(edit app: App) {
   ui.label(list_row("", "", "", "Reservoir", "Your best"), style: muted, align: :center)
   for index, setting in puzzles.settings {
     is_selected = index == app.selected
-    best = if app.sittings[index] is some(sitting) and sitting.best is some(used) {
+    best = if app.sittings[index] is some(sitting) and sitting.least_water() is some(used) {
       "{words.stars(used, sitting.game.puzzle.target)} {used} of {sitting.game.puzzle.target}"
     } else {
       ""

@@ -543,3 +543,32 @@ test "no warning shows on the way to the last puzzle's target, or once it's met"
   screen = player.pauses_after("")
   expect screen.contains("You used 960 m³") and not screen.contains("No way")
 }
+
+// Starts again with only what's kept between runs.
+fn Player.comes_back(edit self) -> Text {
+  self = Player { app: App.resume(@app.summer()), session: ui.Session.new((80, 22)) }
+  @types("")
+}
+
+test "coming back chooses the puzzle that was last opened, and not the one that was last chosen" {
+  var player = Player.new(3)
+  _ = player.types("q{down}")
+  expect player.comes_back().contains(">  3")
+}
+
+test "coaching, hints and warnings go on after coming back" {
+  var player = Player.new(1)
+  _ = player.types("aq{down.repeat(7)}\ra3ad1")
+  _ = player.comes_back()
+  expect undos_shown(player.pauses_after("\r")) == 1
+  expect player.types("uh").contains("Press ")
+  expect player.types("q{down.repeat(5)}\r").contains("as you left it. Press 1 to move Heron on.")
+  expect player.types("1").contains("Press A to shut the gate.")
+}
+
+test "a target that was only watched is still unearned after coming back" {
+  var player = Player.new(1)
+  _ = player.types("w")
+  expect player.waits(200).contains("That's how the target is met.")
+  expect not player.comes_back().contains("★")
+}
