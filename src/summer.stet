@@ -1,6 +1,8 @@
-// All that's kept from one run to the next.
-import ./game { Game }
-import ./puzzles
+// All that's kept from one run to the next, and the bytes that it's saved as.
+import bytes { Bytes }
+import crc
+import ./game { Game, Step }
+import ./puzzles { Puzzle }
 
 // A puzzle's game as it was left, and the finished game that used the least water.
 pub data Progress { game: Game, best: Game? }
@@ -9,4 +11,53 @@ pub data Summer {
   last_opened: Size? = none,
   // One for each puzzle, which is none if there's nothing to undo and no result.
   puzzles: List<Progress?> = puzzles.settings.map(_ => none),
+}
+
+// A save holds no position and no figure, but only steps. Loading plays them by the rules.
+data SavedSummer { last_opened: Size?, puzzles: List<SavedProgress?> }
+data SavedProgress { game: List<Step>, best: List<Step>? }
+
+SavedSummer is Bytes { is_saved = true }
+
+const checksum_size = 4
+
+pub fn Summer.encode(self) -> List<u8> {
+  saved = SavedSummer {
+    last_opened: @last_opened,
+    puzzles: @puzzles.map(progress => progress?.to_saved()),
+  }
+
+  with_checksum(bytes.encode(saved))
+}
+
+// Without this, damage that happened to leave legal moves would change a game unnoticed.
+fn with_checksum(body: [u8]) -> List<u8> { concat([body, crc.crc32(0, body).be_bytes()]) }
+
+// Returns none if the save is damaged.
+pub fn decode(contents: [u8]) -> Summer? {
+  body = try contents.slice(0, contents.size - checksum_size)
+  if with_checksum(body) != contents { return none }
+
+  saved = try bytes.try_decode<SavedSummer>(body)
+  count = puzzles.settings.size
+  if saved.puzzles.size != count or (saved.last_opened else 0) >= count { return none }
+
+  var loaded = Summer { last_opened: saved.last_opened }
+  for at, entry in saved.puzzles {
+    progress = entry else continue
+    loaded.puzzles[at] = try progress.replay(Frozen.of(Puzzle.new(puzzles.settings[at])))
+  }
+
+  loaded
+}
+
+fn Progress.to_saved(self) -> SavedProgress {
+  SavedProgress { game: @game.steps(), best: @best?.steps() }
+}
+
+fn SavedProgress.replay(self, puzzle: Frozen<Puzzle>) -> Progress? {
+  left = try game.replay(puzzle, @game)
+  steps = @best else return Progress { game: left, best: none }
+  best = try game.replay(puzzle, steps)
+  if best.now.is_solved() { Progress { game: left, best } } else { none }
 }
