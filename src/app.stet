@@ -67,6 +67,14 @@ pub fn Sitting.progress(self) -> Progress? {
 // The least water with which the player has finished.
 pub fn Sitting.least_water(self) -> Int? { @best?.now.water_used() }
 
+pub fn Sitting.score(self) -> words.Score? {
+  words.Score { used: try @least_water(), target: @game.puzzle.target }
+}
+
+pub fn Sitting.is_in_hand(self) -> Bool {
+  not @game.now.is_solved() and @game.now != @game.puzzle.start
+}
+
 fn Sitting.say(edit self, tone: Tone, text: Str) { @notice = Notice { tone, text } }
 
 // Works the gate, paddle or boat that has this key, or says why it can't.

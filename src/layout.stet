@@ -6,7 +6,7 @@ import ./rules { Position }
 // The smallest picture in which every puzzle has room.
 pub const min_columns = 80
 pub const min_rows = 17
-pub const min_sketch_rows = 7
+pub const min_sketch_rows = 6
 
 // The inside of a pool. `floor` is the first pixel of the masonry under it.
 pub data Basin { left: Int, right: Int, floor: Int }
@@ -53,11 +53,11 @@ pub fn Layout.new(canal: Canal, columns: Int, rows: Int) -> Layout {
 pub fn Layout.for_sketch(canal: Canal, columns: Int, rows: Int) -> Layout {
   require columns >= min_columns and rows >= min_sketch_rows
 
-  sky_rows = (rows - min_sketch_rows) / 3
+  sky_rows = (rows - min_sketch_rows).ceil_div(3)
   Layout.of_reaches(
     canal,
     columns,
-    summit_y: 5 + sky_rows * 2,
+    summit_y: 3 + sky_rows * 2,
     base_y: rows * 2 - 5,
     summit_depth: 3,
   )

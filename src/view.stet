@@ -98,11 +98,12 @@ fn list_page(edit app: App) {
   preview = Position.new(Canal.new(puzzles.settings[app.selected].plan))
   picture(preview)
 
-  ui.label(list_row("", "", "", "Reservoir", "Your best"), style: muted, align: :center)
+  ui.label(list_row("", "", "", "Reservoir", "Your best", ""), style: muted, align: :center)
   for index, setting in puzzles.settings {
     is_selected = index == app.selected
-    best = if app.sittings[index] is some(sitting) and sitting.least_water() is some(used) {
-      "{words.stars(used, sitting.game.puzzle.target)} {used} of {sitting.game.puzzle.target}"
+    sitting = app.sittings[index]
+    best = if sitting?.score() is some(score) {
+      "{words.stars(score.used, score.target)} {score.used} of {score.target}"
     } else {
       ""
     }
@@ -114,10 +115,17 @@ fn list_page(edit app: App) {
       setting.date,
       gauge,
       best,
+      if sitting?.is_in_hand() == true { "in hand" } else { "" },
     )
     ui.label(row, style: Style { reverse: is_selected }, align: :center)
   }
 
+  scores = app.sittings.filter_map(sitting => sitting?.score())
+  ui.label(
+    words.summary(scores, puzzles.settings.size),
+    style: Style { color: :cyan },
+    align: :center,
+  )
   key_line([("↑ ↓", "choose"), ("Enter", "play"), ("Q", "quit")])
 
   if ui.is_pressed(:up) { app.move_selection(-1) }
@@ -126,8 +134,8 @@ fn list_page(edit app: App) {
   if is_letter_pressed('q') { ui.quit() }
 }
 
-fn list_row(number: Str, name: Str, date: Str, gauge: Str, best: Str) -> Text {
-  "{number.pad_end(6)}{name.pad_end(21)}{date.pad_end(14)}{gauge.pad_end(18)}{best.pad_end(17)}"
+fn list_row(number: Str, name: Str, date: Str, gauge: Str, best: Str, mark: Str) -> Text {
+  "{number.pad_end(6)}{name.pad_end(20)}{date.pad_end(13)}{gauge.pad_end(17)}{best.pad_end(17)}{mark.pad_end(7)}"
 }
 
 fn puzzle_page(edit app: App, rows: Size) {

@@ -211,6 +211,7 @@ test "every target is met by typing its route, and no text is cut short" {
   }
 
   expect player.types("").count("★★★") == 12
+  expect player.types("").contains("12 of 12 finished, 36 of 36 stars, 8,160 m³ against 8,160")
 }
 
 test "a window that's too small says so, and the game is still there afterward" {
@@ -571,4 +572,31 @@ test "a target that was only watched is still unearned after coming back" {
   _ = player.types("w")
   expect player.waits(200).contains("That's how the target is met.")
   expect not player.comes_back().contains("★")
+}
+
+fn row_of(screen: Str, name: Str) -> Text {
+  screen.lines().first_where(line => line.contains(name)) else panic("{name} isn't listed")
+}
+
+test "a puzzle is in hand while it's neither finished nor at its start" {
+  var player = Player.new(1, (80, 22))
+  for (typed, is_in_hand) in [
+    ("a", true),
+    ("a", false),
+    ("a1axs1", false),
+    ("u", true),
+    ("r", false),
+  ] {
+    expect row_of(player.types("{typed}q"), "Primrose").contains("in hand") == is_in_hand
+    _ = player.types("\r")
+  }
+}
+
+test "the list sums up the best results, and the longest fits beside its mark" {
+  var player = Player.new(1, (80, 22))
+  expect player.types("q").contains("Summer: 0 of 12 finished")
+  screen = player.types("\r{"xz".repeat(18)}a1axs1uq")
+  expect row_of(screen, "Primrose").ends_with("★☆☆ 3800 of 200  in hand")
+  expect screen.contains("Summer: 1 of 12 finished, 1 of 36 stars, 3,800 m³ against 200")
+  expect puzzles.settings.all(setting => screen.contains(setting.name)) and not screen.contains("…")
 }

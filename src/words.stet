@@ -129,8 +129,25 @@ pub fn dead_end(undos: Size) -> Text {
 }
 
 // Three stars for the target, two for up to half as much again, and one for finishing.
-pub fn stars(used: Int, target: Int) -> Str {
-  if used <= target { "★★★" } else if used * 2 <= target * 3 { "★★☆" } else { "★☆☆" }
+fn star_count(used: Int, target: Int) -> Size {
+  if used <= target { 3 } else if used * 2 <= target * 3 { 2 } else { 1 }
+}
+
+pub fn stars(used: Int, target: Int) -> Text {
+  earned = star_count(used, target)
+  "★".repeat(earned) + "☆".repeat(3 - earned)
+}
+
+// The best result in a puzzle that has been finished.
+pub data Score { used: Int, target: Int }
+
+pub fn summary(scores: [Score], puzzle_count: Size) -> Text {
+  finished = "Summer: {scores.size} of {puzzle_count} finished"
+  if scores.is_empty() { return finished }
+
+  earned = scores.sum(score => Int(star_count(score.used, score.target)))
+  (used, target) = (scores.sum(score => score.used), scores.sum(score => score.target))
+  "{finished}, {earned} of {puzzle_count * 3} stars, {volume(used)} against {target.with_commas()}"
 }
 
 // Compares a finished puzzle's water with its target.

@@ -72,3 +72,8 @@ test "advice names the key" {
 
 expect stars(200, 200) == "★★★" and stars(201, 200) == "★★☆"
 expect stars(300, 200) == "★★☆" and stars(301, 200) == "★☆☆"
+
+expect summary([], 12) == "Summer: 0 of 12 finished"
+
+expect summary([Score { used: 3800, target: 200 }, Score { used: 1320, target: 1320 }], 12)
+  == "Summer: 2 of 12 finished, 4 of 36 stars, 5,120 m³ against 1,520"
