@@ -211,7 +211,8 @@ pub fn Demonstration.play_next(edit self) {
   @played += 1
 }
 
-pub type Page = list | puzzle | help | demonstration(Demonstration)
+// `question` is the list, while it asks whether to forget the summer.
+pub type Page = list | question | puzzle | help | demonstration(Demonstration)
 
 pub type App {
   pub page: Page = :list,
@@ -221,7 +222,7 @@ pub type App {
   pub readonly sittings: List<Sitting?>,
 }
   // Going from page to page leaves each puzzle as it was, with its history and its best result.
-  claim every method except [sitting] {
+  claim every method except [sitting, forget] {
     @sittings.size == (old @sittings).size
       and every at, kept in old @sittings { kept is none or identical(@sittings[at], kept) }
   }
@@ -260,6 +261,7 @@ pub fn App.open_selected(edit self) {
 }
 
 pub fn App.show_list(edit self) { @page = :list }
+pub fn App.ask_to_forget(edit self) { @page = :question }
 pub fn App.show_help(edit self) { @page = :help }
 
 pub fn App.show_demonstration(edit self) {
@@ -272,6 +274,8 @@ pub fn App.open_next(edit self) {
   @selected += 1
   @open_selected()
 }
+
+pub fn App.forget(edit self) { self = App.resume(Summer { last_opened: 0 }) }
 
 pub fn App.sitting(self) -> edit Sitting {
   @sittings[@selected] else panic("the selected puzzle hasn't been opened")

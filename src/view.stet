@@ -41,6 +41,7 @@ pub fn show(edit app: App) {
     } else {
       match app.page {
         :list => list_page(edit app)
+        :question => question_page(edit app)
         :help => help_page(edit app)
         :demonstration(_) => demonstration_page(edit app, rows)
         :puzzle => puzzle_page(edit app, rows)
@@ -93,6 +94,28 @@ fn picture(position: Position, moving: motion.Motion? = none, warning: Text? = n
 }
 
 fn list_page(edit app: App) {
+  show_puzzles(app)
+  key_line([("↑ ↓", "choose"), ("Enter", "play"), ("N", "new summer"), ("Q", "quit")])
+
+  if ui.is_pressed(:up) { app.move_selection(-1) }
+  if ui.is_pressed(:down) { app.move_selection(1) }
+  if ui.is_pressed(:enter) { app.open_selected() }
+  if is_letter_pressed('n') { app.ask_to_forget() }
+  if is_letter_pressed('q') { ui.quit() }
+}
+
+fn question_page(edit app: App) {
+  show_puzzles(app)
+  ui.label(" Forget this summer? Y forgets it, any other key keeps it.", style: Style {
+    color: :yellow,
+    bold: true,
+  })
+
+  if is_letter_pressed('y') { app.forget() }
+  on_any_key(() => app.show_list())
+}
+
+fn show_puzzles(app: App) {
   title_bar("Over the Canal Summit", "a lock keeper's dry summer")
 
   preview = Position.new(Canal.new(puzzles.settings[app.selected].plan))
@@ -126,12 +149,6 @@ fn list_page(edit app: App) {
     style: Style { color: :cyan },
     align: :center,
   )
-  key_line([("↑ ↓", "choose"), ("Enter", "play"), ("Q", "quit")])
-
-  if ui.is_pressed(:up) { app.move_selection(-1) }
-  if ui.is_pressed(:down) { app.move_selection(1) }
-  if ui.is_pressed(:enter) { app.open_selected() }
-  if is_letter_pressed('q') { ui.quit() }
 }
 
 fn list_row(number: Str, name: Str, date: Str, gauge: Str, best: Str, mark: Str) -> Text {

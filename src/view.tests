@@ -600,3 +600,31 @@ test "the list sums up the best results, and the longest fits beside its mark" {
   expect screen.contains("Summer: 1 of 12 finished, 1 of 36 stars, 3,800 m³ against 200")
   expect puzzles.settings.all(setting => screen.contains(setting.name)) and not screen.contains("…")
 }
+
+const question = "Forget this summer? Y forgets it, any other key keeps it."
+
+test "N and Y clear every game, history and result, and choose the first puzzle" {
+  var player = Player.new(1, (80, 22))
+  expect player.types("a1axs1\rzq").contains("N new summer")
+  expect player.types(each("n", "N")).contains(question)
+  screen = player.types(each("y", "Y"))
+  expect screen.contains(">  1") and screen.contains("Summer: 0 of 12 finished")
+  expect not screen.contains(question) and player.app.sittings.all(sitting => sitting is none)
+}
+
+test "any other key only drops the question" (key: tui.Key, mods: tui.Mods) {
+  // These three quit, redraw and suspend, on every page.
+  if mods is :ctrl and key is :char('c' | 'l' | 'z') { return }
+  if mods is :plain and key is :char('y' | 'Y') { return }
+
+  var player = Player.new(2, (80, 22))
+  before = player.types("zq")
+  _ = player.types("n")
+  player.session.send_event(:key(key, mods))
+  expect player.types("") == before and not player.session.has_quit()
+}
+
+test "Y forgets nothing unless the question is showing" {
+  var player = Player.new(2, (80, 22))
+  expect player.types("z{each("nyq", "qy", "qnny", "qnqy", "qn\ry")}").contains("in hand")
+}
