@@ -1,0 +1,126 @@
+// The folder that the summer is saved in. One window holds it at a time.
+import cores
+import io
+import settings
+import system { FsError }
+import ./summer { Summer }
+
+// Why the summer can't be saved.
+pub type Trouble = no_home | in_use | unread | no_answer | disk(FsError)
+
+// Each of these has to fit in the list's title bar.
+pub fn Trouble.reason(self) -> Text {
+  match self {
+    :no_home => "neither XDG_STATE_HOME nor HOME is set"
+    :in_use => "it's open in another window"
+    :unread => "it would replace a save that wasn't read"
+    :no_answer => "the disk isn't answering"
+    :disk(:not_folder | :exists) => "the place for the save is not a folder"
+    :disk(:is_folder | :not_file | :link) => "the save is not an ordinary file"
+    :disk(:denied) => "permission is denied"
+    :disk(reason) => "{reason}"
+  }
+}
+
+const save_name = "summer"
+
+// A window that has just been closed may still be making its last save.
+const lock_wait = 500ms
+
+// A lock, and the folder that it's on, which may since have been moved or removed.
+type Hold { lock: io.Lock, folder: io.Stat? }
+
+pub type Store {
+  folder: Path?,
+  hold: Hold? = none,
+  // What the save may hold and still be this run's to replace. After a write that failed, that's
+  // either the old contents or the new.
+  replaceable: List<List<u8>> = [],
+  pub readonly has_set_aside: Bool = false,
+}
+
+pub fn Store.new() -> Store {
+  folder = (settings.path("XDG_STATE_HOME/canal")
+      else settings.path("HOME/.local/state/canal")) catch _ {
+    none
+  }
+
+  Store { folder }
+}
+
+// Returns an empty summer if there's no save, or only a damaged one.
+pub fn Store.load(edit self) -> Summer fails Trouble {
+  contents = @read() else return Summer {}
+  loaded = @decode_or_set_aside(contents) else return Summer {}
+  @replaceable = [contents]
+  loaded
+}
+
+pub fn Store.save(edit self, contents: [u8]) fails Trouble {
+  found = @read()
+  if found is some(there) and not @replaceable.has(there) {
+    if @decode_or_set_aside(there) is not none { fail Trouble.unread }
+  }
+
+  @replaceable.retain(known => found == known)
+  @replaceable.push(copy contents)
+  folder = @folder()
+  on_disk(() => io.save("{folder}/{save_name}", contents))
+}
+
+fn Store.folder(self) -> Path fails Trouble { @folder else fail Trouble.no_home }
+
+// Takes the folder, and returns what the save holds, or none if there's no save.
+fn Store.read(edit self) -> List<u8>? fails Trouble {
+  (folder, held) = (@folder(), @hold?.folder)
+  if on_disk(() => hold_folder(folder, held)) is some(hold) { @hold = hold }
+  on_disk(() => io.read("{folder}/{save_name}") catch io.Error { reason: :missing, .. } { none })
+}
+
+// Returns none if the folder is still the one that's held.
+fn hold_folder(folder: Path, held: io.Stat?) -> Hold? {
+  if held is some(locked) and io.stat(folder)?.is_same_file(locked) == true { return none }
+  io.make_folders(folder)
+  lock = io.lock("{folder}/", lock_wait) catch io.Error { reason: :busy, .. } {
+    fail Trouble.in_use
+  }
+
+  Hold { lock, folder: io.stat(folder) }
+}
+
+fn Store.decode_or_set_aside(edit self, contents: [u8]) -> Summer? fails Trouble {
+  some(decoded) = cores.compute(() => summer.decode(contents)) else fail Trouble.no_answer
+  if decoded is none {
+    folder = @folder()
+    on_disk(() => set_aside(folder))
+    @has_set_aside = true
+  }
+
+  decoded
+}
+
+fn set_aside(folder: Path) {
+  var number = 1
+  loop {
+    io.rename_new(
+      "{folder}/{save_name}",
+      "{folder}/damaged-{number}",
+    ) catch io.Error { reason: :exists, .. } {
+      number += 1
+      continue
+    }
+
+    return
+  }
+}
+
+// Makes calls on files from another thread, so that no key waits for them.
+fn on_disk<R: Owned>(work: concurrent fn() -> R fails io.Error | Trouble) -> R fails Trouble {
+  cores.without_blocking(work) catch e {
+    fail match e {
+      Trouble(trouble) => trouble
+      io.Error(error) => Trouble.disk(error.reason)
+      cores.Interrupted(_) => Trouble.no_answer
+    }
+  }
+}
