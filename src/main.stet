@@ -4,10 +4,15 @@
 import cli
 import io
 import screen_io { ScreenIo }
+import system
 import terminal
+import unix
 import extra/term_ui as ui
 import ./app { App }
 import ./lookout { Desk, Lookout }
+import ./saver { Saver, Status, Tray }
+import ./store { Store, Trouble }
+import ./summer { Summer }
 import ./view
 
 // Pass boats over a hill by lock, with as little water as you can.
@@ -17,33 +22,54 @@ data Options is cli.Cli {}
 const time_to_stop = 5s
 
 // Takes over the terminal, runs the view until it ends, and then puts the terminal back.
-fn run_on_screen(edit app: App) -> ui.Ending {
-  (ending, received) = terminal.full_screen(time_to_stop, screen => with ScreenIo = screen.io() {
+fn run_on_screen(edit app: App) -> (ui.Ending, unix.SignalKind?) {
+  terminal.full_screen(time_to_stop, screen => with ScreenIo = screen.io() {
     with Lookout = Desk.new() {
       lookout.keep_watch(
         () => ui.run(
           edit app,
-          ui.Options { uses_mouse: false, uses_alt: false },
+          ui.Options { uses_mouse: false, uses_alt: false, redraw_on: saver.status_changed },
           (edit draft, edit provider) => with ui.View = edit provider { view.show(edit draft) },
         )
       )
     }
   })
-
-  // If a signal stopped the program, it exits by that signal once main has returned.
-  if received is some(signal) { Signals.exit_with_signal(signal) }
-  ending
 }
 
-fn main() -> u8 {
-  _ = cli.read<Options>("canal") catch e { return cli.report(e) }
-  var app = App.new()
-  ending = run_on_screen(edit app) catch e {
-    return io.report(1, "canal: can't use the terminal: {e}")
+// Returns the exit code, and the signal that stopped the game, if one did.
+fn play(edit app: App) -> (u8, unix.SignalKind?) {
+  (ending, received) = run_on_screen(edit app) catch e {
+    return (io.report(1, "canal: can't use the terminal: {e}"), none)
   }
 
   match ending {
-    :quit => 0
-    :interrupted => 130  // as a shell reports Ctrl-C
+    :quit => (0, received)
+    :interrupted => (130, received)  // as a shell reports Ctrl-C
+  }
+}
+
+pub fn main() -> u8 {
+  _ = cli.read<Options>("canal") catch e { return cli.report(e) }
+  var folder = Store.new(), trouble: Trouble? = none
+  loaded = folder.load() catch e {
+    if e is :in_use {
+      return io.report(1, "canal: this summer is already open in another window")
+    }
+
+    trouble = e
+    Summer {}
+  }
+
+  var app = App.resume(loaded)
+  with Saver = Tray.new(app.summer(), Status { trouble, has_set_aside: folder.has_set_aside }) {
+    (code, received) = saver.keep_saving(edit folder, () => play(edit app))
+    if not Saver.is_saved() {
+      reason = (Saver.status().trouble else Trouble.no_answer).reason()
+      return io.report(1, "canal: your latest play was not saved: {system.unquoted_line(reason)}")
+    }
+
+    // If a signal stopped the program, it exits by that signal once main has returned.
+    if received is some(signal) { Signals.exit_with_signal(signal) }
+    code
   }
 }

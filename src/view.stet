@@ -10,6 +10,7 @@ import ./lookout { Lookout }
 import ./motion
 import ./puzzles
 import ./rules { Position }
+import ./saver { Saver }
 import ./scene
 import ./words { volume }
 
@@ -48,6 +49,9 @@ pub fn show(edit app: App) {
       }
     }
   })
+
+  // This needs no handler, since it does nothing unless a handler has changed the summer.
+  Saver.offer(app.summer())
 }
 
 fn is_letter_pressed(letter: Char) -> Bool {

@@ -4,10 +4,12 @@ import ./keys
 import ./lookout { Desk }
 import ./model
 import ./outlook { Survey }
+import ./saver { Tray }
+import ./summer { Summer }
 
 const down = "\x1b[B"
 
-with Lookout = Desk.new()
+with Lookout = Desk.new(), Saver = Tray.new(Summer {})
 
 type Player { app: App, session: ui.Session }
 

@@ -63,6 +63,8 @@ fn main() {
     rows: 24,
     columns: 80,
     input_permit: exec.any_input(),
+    // A script starts in an empty folder, so this is never a player's own save.
+    settings: [exec.EnvVar { name: "XDG_STATE_HOME", value: "state" }],
   }
 
   :started(child) = exec.start(program, options) else panic("it didn't start")

@@ -1,0 +1,145 @@
+// These tests run the real main, again and again, on a simulated machine with a disk of its own.
+import extra/tui
+import server/scenarios {
+  HostProcess, becomes_true, power_loss, read_file_bytes, set_disk_fault, start_command, wait,
+}
+import ./main
+
+const down = "\x1b[B"
+const save_path = "state/canal/summer"
+
+fn on_machine(story: fn()) {
+  scenarios.run(main.main, autostart: false, settings: ["XDG_STATE_HOME=state"], story)
+}
+
+type Window { process: HostProcess }
+
+// Starts the program at 80 by 22, and waits for the list.
+fn Window.new() -> Window {
+  window = Window { process: start_command("", has_terminal: true) }
+  window.process.resize(80, 22)
+  window.shows("", "Your best")
+  window
+}
+
+fn Window.screen(self) -> Text {
+  var pane = tui.Pane.new(80, 22, 0)
+  _ = pane.push(@process.terminal_output().bytes)
+  pane.frame(0).text()
+}
+
+// Types the keys, and waits for the screen to show the text.
+fn Window.shows(self, keys: Str, text: Str) {
+  @process.type_text(keys)
+  _ = becomes_true(2s, () => @screen().contains(text))
+  expect @screen().contains(text)
+}
+
+fn Window.row(self, name: Str) -> Text {
+  @screen().lines().first_where(line => line.contains(name)) else panic("{name} isn't listed")
+}
+
+// Quits from the list, and starts again.
+fn Window.comes_back(edit self) {
+  @process.type_text("q")
+  expect @process.wait_for_exit(2s) == 0
+  self = Window.new()
+}
+
+const after_two = "Summer: 2 of 12 finished, 5 of 36 stars, 920 m³ against 680"
+
+fn window_after_two_puzzles() -> Window {
+  var window = Window.new()
+  window.shows("", "Summer: 0 of 12 finished")
+  window.shows("\ra1axs1\rzxza1axs1sza2axs2q", after_two)
+  window.comes_back()
+  window
+}
+
+test "results, games and their histories are there after coming back" with scenarios {
+  on_machine(() => {
+    var window = window_after_two_puzzles()
+    window.shows("", after_two)
+    expect window.row("Primrose").ends_with("★★★ 200 of 200")
+    expect window.row("Miller").starts_with(">")
+      and window.row("Miller").ends_with("★★☆ 720 of 480")
+
+    window.shows("\x1b[A\r", "You used   200 m³")
+    window.shows("uuuuuu", "Undone. Press A to open the gate.")
+    window.shows("u", "There's nothing to undo.")
+    window.shows("aq{down}\rrza1axs1sza2axs2rq", "480 of 480")
+    window.comes_back()
+    expect window.row("Primrose").ends_with("★★★ 200 of 200   in hand")
+    expect window.row("Miller").ends_with("★★★ 480 of 480")
+    window.shows("", "Summer: 2 of 12 finished, 6 of 36 stars, 680 m³ against 680")
+  })
+}
+
+test "however the player quits, the last key is saved" with scenarios {
+  on_machine(() => {
+    var window = Window.new()
+    set_disk_fault(:slow(300ms))
+    window.shows("{down}\rz", "Used 240 m³")
+    match each("q", "ctrl-c", "term", "hup") {
+      "q" => window.process.type_text("qq")
+      "ctrl-c" => window.process.type_text("\x03")
+      "term" => window.process.signal(:term)
+      else => window.process.signal(:hup)
+    }
+
+    // A signal that comes during the last save doesn't stop it.
+    wait(250ms)
+    window.process.signal(:hup)
+    expect window.process.wait_for_exit(10s) is not none
+    set_disk_fault(:ok)
+    Window.new().shows("\r", "Used 240 m³")
+  })
+}
+
+test "a second window is turned away, and a kill or a power cut blocks nothing" with scenarios {
+  on_machine(() => {
+    first = Window.new()
+    first.shows("{down.repeat(5)}\rs1sjz", "locks -360")
+    wait(1s)
+    before = read_file_bytes(save_path)
+    second = start_command("", has_terminal: true)
+    expect second.wait_for_exit(2s) == 1 and read_file_bytes(save_path) == before
+    expect second.terminal_output().trim() == "canal: this summer is already open in another window"
+
+    if each(true, false) { first.process.signal(:kill) } else { power_loss() }
+    window = Window.new()
+    expect window.row("Thrift").ends_with("in hand")
+    window.shows("\r", "Drawn 0 m³: locks -360, side ponds +120, rivers +240")
+    window.shows("u", "Drawn 0 m³: locks -120, side ponds +120, rivers 0")
+  })
+}
+
+test "a kill or a power cut during a save leaves the old summer or the new" with scenarios {
+  on_machine(() => {
+    first = window_after_two_puzzles()
+    first.shows("\r", "Miller's Drop, 14 May")
+    wait(1s)
+    set_disk_fault(:slow(100ms))
+    first.process.type_text("r")
+    wait(50ms * each(1..=5))
+    if each(true, false) { first.process.signal(:kill) } else { power_loss() }
+
+    set_disk_fault(:ok)
+    Window.new().shows("", after_two)
+  })
+}
+
+test "N and Y forget the save too, and N and Q don't" with scenarios {
+  on_machine(() => {
+    var window = window_after_two_puzzles()
+    window.shows("n", "Forget this summer?")
+    window.shows("q", "N new summer")
+    window.shows("", after_two)
+
+    window.shows("ny", "Summer: 0 of 12 finished")
+    window.comes_back()
+    window.shows("", "Summer: 0 of 12 finished")
+    expect window.row("Primrose").starts_with(">")
+    window.shows("{down}\ru", "There's nothing to undo.")
+  })
+}

@@ -1,0 +1,119 @@
+// Saves the summer in the background, so that no key has to wait for the disk.
+import cores
+import sockets
+import tasks
+import ./store { Store, Trouble }
+import ./summer { Summer }
+
+pub shared port Saver = Tray { offer, status, next_job, report, end_job, is_idle, retry, is_saved }
+
+// What the player has to be told about the save. `trouble` is none while saves succeed.
+pub data Status { trouble: Trouble? = none, has_set_aside: Bool = false }
+
+// Where the screen leaves the latest summer, and learns how saving is going.
+pub type Tray {
+  latest: Summer,
+  status: Status,
+  // How many changes there have been, and how many of them the save has.
+  changes: Size = 0,
+  saved_changes: Size = 0,
+  // A save is due from the start, to find out whether the folder can be written.
+  is_due: Bool = true,
+  is_saving: Bool = false,
+}
+
+type Job { summer: Summer, changes: Size }
+
+pub fn Tray.new(take loaded: Summer, status: Status = Status {}) -> Tray {
+  Tray { latest: loaded, status }
+}
+
+const tray_changed = tasks.Notify.new()
+pub const status_changed = tasks.Notify.new()
+
+// While a key is held down, this keeps the saves to ten a second.
+const rest_time = 100ms
+
+// A save that takes longer than this is late, and the player is told.
+const save_time = 1s
+
+// How long quitting waits for a disk that isn't answering.
+const last_save_time = 30s
+
+// Offering the same summer again does nothing. Games share their histories, so comparing is quick.
+fn Tray.offer(edit self, take current: Summer) {
+  if current == @latest { return }
+  @latest = current
+  @changes += 1
+  @retry()
+}
+
+// Asks for a save, if there are changes that haven't been saved.
+fn Tray.retry(edit self) {
+  if @is_saved() { return }
+  @is_due = true
+  tray_changed.wake_all()
+}
+
+fn Tray.status(self) -> Status { @status }
+fn Tray.is_idle(self) -> Bool { not @is_due and not @is_saving }
+fn Tray.is_saved(self) -> Bool { @saved_changes == @changes }
+
+fn Tray.next_job(edit self) -> Job? {
+  if not @is_due { return none }
+  (@is_due, @is_saving) = (false, true)
+  Job { summer: @latest, changes: @changes }
+}
+
+fn Tray.report(edit self, status: Status) {
+  if status != @status { status_changed.wake_all() }
+  @status = status
+}
+
+fn Tray.end_job(edit self, changes: Size, status: Status) {
+  if status.trouble is none { @saved_changes = changes }
+  @is_saving = false
+  @report(status)
+  tray_changed.wake_all()
+}
+
+// Saves each change for as long as `play` runs, and then whatever is still unsaved.
+pub fn keep_saving<R>(edit opened: Store, play: fn() -> R) -> R {
+  tasks.cancel_when_with(
+    edit opened,
+    () => {
+      result = play()
+      finish()
+      result
+    },
+    (edit lent) => {
+      while tray_changed.wait_for_item(() => Saver.next_job()) is :ok(job) {
+        trouble = tasks.cancel_when(() => try_to_save(edit lent, job.summer), report_if_late)
+        Saver.end_job(job.changes, Status { trouble, has_set_aside: lent.has_set_aside })
+        _ = tasks.sleep(rest_time)
+      }
+    },
+  )
+}
+
+fn try_to_save(edit folder: Store, current: Summer) -> Trouble? {
+  contents = cores.compute(() => current.encode()) else return :no_answer
+  folder.save(contents) catch trouble { return trouble }
+  none
+}
+
+// This only returns once it's canceled, since returning would cancel the save.
+fn report_if_late() {
+  if tasks.sleep(save_time) is not :woke { return }
+  Saver.report(Status { ..Saver.status(), trouble: :no_answer })
+  _ = tasks.sleep(forever)
+}
+
+// Closing a terminal can send several signals, and none of them may cut the last save short.
+fn finish() {
+  sockets.ignore_signals([:int, :term, :hup], () => tasks.limit_waits(last_save_time, () => {
+    _ = tray_changed.wait_until(() => Saver.is_idle())
+    Saver.retry()
+    _ = tray_changed.wait_until(() => Saver.is_idle())
+  }))
+}
