@@ -1,7 +1,8 @@
 // These tests run the real main, again and again, on a simulated machine with a disk of its own.
 import extra/tui
 import server/scenarios {
-  HostProcess, becomes_true, power_loss, read_file_bytes, set_disk_fault, start_command, wait,
+  HostProcess, becomes_true, power_loss, read_file, read_file_bytes, remove_file, set_disk_fault,
+  start_command, wait, write_file,
 }
 import ./main
 
@@ -39,10 +40,14 @@ fn Window.row(self, name: Str) -> Text {
   @screen().lines().first_where(line => line.contains(name)) else panic("{name} isn't listed")
 }
 
-// Quits from the list, and starts again.
-fn Window.comes_back(edit self) {
+// The list has to be showing.
+fn Window.quits(self) {
   @process.type_text("q")
   expect @process.wait_for_exit(2s) == 0
+}
+
+fn Window.comes_back(edit self) {
+  @quits()
   self = Window.new()
 }
 
@@ -141,5 +146,107 @@ test "N and Y forget the save too, and N and Q don't" with scenarios {
     window.shows("", "Summer: 0 of 12 finished")
     expect window.row("Primrose").starts_with(">")
     window.shows("{down}\ru", "There's nothing to undo.")
+  })
+}
+
+test "damaged saves are set aside, and stay there even after N and Y" with scenarios {
+  on_machine(() => {
+    window_after_two_puzzles().quits()
+    write_file(save_path, "rubbish")
+    var window = Window.new()
+    window.shows("", "A damaged save was set aside.")
+    window.shows("", "Summer: 0 of 12 finished")
+    window.shows("\ra1axs1q", "★★★ 200 of 200")
+    window.comes_back()
+    expect window.screen().contains("★★★ 200 of 200") and not window.screen().contains("damaged")
+
+    window.quits()
+    write_file(save_path, "more rubbish")
+    window = Window.new()
+    window.shows("ny", "A damaged save was set aside.")
+    window.quits()
+    expect read_file("state/canal/damaged-1") == "rubbish"
+    expect read_file("state/canal/damaged-2") == "more rubbish"
+  })
+}
+
+test "with a file in the folder's place, play goes on and quitting says that it's lost"
+    with scenarios {
+  on_machine(() => {
+    write_file("state", "plain")
+    window = Window.new()
+    window.shows("", "Not saved  the place for the save is not a folder")
+    window.shows("{down}\rz", "Used 240 m³")
+    window.shows("", "Not saved")
+    match each("q", "ctrl-c", "term") {
+      "q" => window.process.type_text("qq")
+      "ctrl-c" => window.process.type_text("\x03")
+      else => window.process.signal(:term)
+    }
+
+    expect window.process.wait_for_exit(2s) == 1 and read_file("state") == "plain"
+    expect window.process.terminal_output()
+      .contains("canal: your latest play was not saved: the place")
+  })
+}
+
+test "quitting with nothing changed is no failure, even if nothing can be saved" with scenarios {
+  on_machine(() => {
+    write_file("state", "plain")
+    window = Window.new()
+    window.shows(down, ">  2")
+    window.quits()
+  })
+}
+
+test "once the folder can be made, the next change or quitting saves everything" with scenarios {
+  on_machine(() => {
+    write_file("state", "plain")
+    var window = Window.new()
+    window.shows("{down}\rzq", "in hand")
+    wait(1s)
+    remove_file("state")
+    if each(true, false) {
+      window.shows("\rxq", "a lock keeper's dry summer")
+      expect not window.screen().contains("Not saved")
+    }
+
+    window.comes_back()
+    window.shows("\r", "Used 240 m³")
+  })
+}
+
+test "a full disk is reported from the start, and costs nothing that was saved" with scenarios {
+  on_machine(() => {
+    window_after_two_puzzles().quits()
+    set_disk_fault(:full)
+    window = Window.new()
+    window.shows("", "Not saved  the disk is full")
+    window.shows("ny", "Summer: 0 of 12 finished")
+    window.process.type_text("q")
+    expect window.process.wait_for_exit(2s) == 1
+
+    set_disk_fault(:ok)
+    Window.new().shows("", after_two)
+  })
+}
+
+test "keys don't wait for a disk that has hung, and the player is told" with scenarios {
+  on_machine(() => {
+    var window = Window.new()
+    wait(1s)
+    set_disk_fault(:stalled("state/canal"))
+    window.shows("{down}\rz", "Used 240 m³")
+    window.shows("xzq", "Not saved  the disk isn't answering")
+    if each(true, false) {
+      window.process.type_text("q")
+      expect window.process.wait_for_exit(40s) == 1
+      return set_disk_fault(:ok)
+    }
+
+    set_disk_fault(:ok)
+    window.shows("", "a lock keeper's dry summer")
+    window.comes_back()
+    window.shows("\r", "Used 480 m³")
   })
 }

@@ -39,6 +39,8 @@ fn run_on_screen(edit app: App) -> (ui.Ending, unix.SignalKind?) {
 // Returns the exit code, and the signal that stopped the game, if one did.
 fn play(edit app: App) -> (u8, unix.SignalKind?) {
   (ending, received) = run_on_screen(edit app) catch e {
+    // There was no list to say it.
+    if Saver.status().has_set_aside { Log.line("canal: a damaged save was set aside") }
     return (io.report(1, "canal: can't use the terminal: {e}"), none)
   }
 

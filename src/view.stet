@@ -29,6 +29,7 @@ const pause_time = 600ms
 const lookout_time = 40ms
 
 const bar = Style { color: :numbered(231), background: :numbered(24), bold: true }
+const alarm = Style { color: :numbered(231), background: :numbered(124), bold: true }
 const muted = Style { dim: true }
 
 // This runs again after every key or timer, so change the state only inside a handler.
@@ -63,9 +64,11 @@ fn is_backspace_pressed() -> Bool {
   ui.is_pressed(:backspace) or ui.is_pressed(:char('h'), mods: :ctrl)
 }
 
+// On every page, this says so if play isn't being saved.
 fn title_bar(left: Str, right: Str) {
-  ui.row(padding: (1, 0), style: bar, () => {
+  ui.row(gap: 1, padding: (1, 0), style: bar, () => {
     ui.label(left, width: :fill)
+    if Saver.status().trouble is not none { ui.label(" Not saved ", style: alarm) }
     ui.label(right)
   })
 }
@@ -120,12 +123,13 @@ fn question_page(edit app: App) {
 }
 
 fn show_puzzles(app: App) {
-  title_bar("Over the Canal Summit", "a lock keeper's dry summer")
+  status = Saver.status()
+  title_bar("Over the Canal Summit", status.trouble?.reason() else "a lock keeper's dry summer")
 
   preview = Position.new(Canal.new(puzzles.settings[app.selected].plan))
   picture(preview)
 
-  ui.label(list_row("", "", "", "Reservoir", "Your best", ""), style: muted, align: :center)
+  list_heading(if status.has_set_aside { words.set_aside } else { "" })
   for index, setting in puzzles.settings {
     is_selected = index == app.selected
     sitting = app.sittings[index]
@@ -153,6 +157,17 @@ fn show_puzzles(app: App) {
     style: Style { color: :cyan },
     align: :center,
   )
+}
+
+// The smallest window has no row to spare, so a notice goes above the puzzles' names.
+fn list_heading(notice: Str) {
+  titles = list_row("", "", "", "Reservoir", "Your best", "")
+  runs: List<tui.Run> = [
+    tui.Run { text: notice, style: Style { color: :yellow, bold: true } },
+    tui.Run { text: titles[notice.size..], style: muted },
+  ]
+
+  ui.styled_text(runs, wraps: false, align: :center)
 }
 
 fn list_row(number: Str, name: Str, date: Str, gauge: Str, best: Str, mark: Str) -> Text {

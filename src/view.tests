@@ -1,10 +1,12 @@
 // A Session runs the view with no terminal.
 import random
+import system { FsError }
 import ./keys
 import ./lookout { Desk }
 import ./model
 import ./outlook { Survey }
-import ./saver { Tray }
+import ./saver { Status, Tray }
+import ./store { Trouble }
 import ./summer { Summer }
 
 const down = "\x1b[B"
@@ -629,4 +631,29 @@ test "any other key only drops the question" (key: tui.Key, mods: tui.Mods) {
 test "Y forgets nothing unless the question is showing" {
   var player = Player.new(2, (80, 22))
   expect player.types("z{each("nyq", "qy", "qnny", "qnqy", "qn\ry")}").contains("in hand")
+}
+
+test "the list has room for any reason for not saving, beside all else that it says" {
+  troubles: List<Trouble> = [:no_home, :in_use, :unread, :no_answer]
+  var player = Player.new(1, (80, 22))
+  before = player.types("a1axs1uq")
+  for trouble in troubles + FsError.all.map(reason => Trouble.disk(reason)) {
+    Saver.report(Status { trouble, has_set_aside: true })
+    screen = player.types("")
+    expect screen.starts_with(" Over the Canal Summit ") and not screen.contains("…")
+    expect screen.contains("Not saved  {trouble.reason()}")
+    expect screen.replace(words.set_aside, " ".repeat(words.set_aside.size)).lines()[1..]
+      == before.lines()[1..]
+    expect screen.contains("A damaged save was set aside.")
+  }
+}
+
+test "in a puzzle, the notice takes only spare room in the title bar" {
+  set_time_limit(120s)
+  var player = Player.new(each(1..=12), (80, 22))
+  before = player.types("{"xz".repeat(10)}{each("", "?", "w")}")
+  Saver.report(Status { trouble: :disk(:full) })
+  screen = player.types("")
+  expect screen.contains("Not saved") and screen.lines()[1..] == before.lines()[1..]
+  expect screen.replace("Not saved", "").words().list() == before.words().list()
 }

@@ -8,6 +8,8 @@ const metres_per_length = 7
 pub const welcome =
   "A [letter] swings a gate, a (letter) raises a paddle, and a number moves a boat."
 
+pub const set_aside = "A damaged save was set aside."
+
 pub fn metres(centimetres: Int) -> Text { "{centimetres / 100}.{(centimetres % 100).zero_pad(2)}" }
 pub fn volume(cubic_metres: Int) -> Text { "{cubic_metres.with_commas()} m³" }
 pub fn boat_length(length: Int) -> Text { "{length * metres_per_length} m" }
