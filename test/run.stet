@@ -4,23 +4,7 @@ import net
 import settings
 import tasks
 import extra/tui
-
-// Plays the program's output on `screen`, which is a terminal emulator, until that shows `text`.
-fn wait_for(terminal: net.Conn, edit screen: tui.Pane, text: Str) {
-  while not screen.frame(0).text().contains(text) {
-    output = tasks.limit_waits(10s, () => terminal.next()) catch _ { none }
-    _ = screen.push(output else panic("it didn't show {text}, but {screen.frame(0).text()}"))
-  }
-}
-
-// Types all the keys at once, and expects the screen to show `text` within `limit`.
-fn answers(terminal: net.Conn, edit screen: tui.Pane, keys: Str, text: Str, limit: Duration) {
-  typed_at = Clock.monotonic()
-  terminal.add(keys.bytes)
-  wait_for(terminal, edit screen, text)
-  taken = Clock.monotonic() - typed_at
-  if taken > limit { panic("it took {taken} to show {text}") }
-}
+import ./typing { answers, wait_for }
 
 // However the player comes back to a position, asking for its hint again costs no wait. That goes
 // for a dead end too, which K leads to.
