@@ -29,6 +29,9 @@ pub type Sitting {
   // Every survey so far, so that none has to be made twice.
   surveys: Frozen<List<Survey>> = Frozen.of([]),
 }
+  // The game, its history and the best result all come from legal moves.
+  claim summer.is_earned(@game, @best)
+
   // A warning's number of undos leads to a position that can be finished, in the game as it now
   // stands. If the outlook gives no warning, this position can be.
   claim if @outlook is some(known) { outlook.shows_way_out(known, @game) }
@@ -42,26 +45,34 @@ pub type Sitting {
 pub fn Sitting.new(take puzzle: Frozen<Puzzle>, is_coached: Bool = false) -> Sitting {
   claim identical(result.game.now, (old puzzle).start) and result.best is none
 
-  Sitting.resume(Progress { game: Game.new(puzzle), best: none }, is_coached)
+  Sitting.resume(Progress.new(Game.new(puzzle), none), is_coached)
 }
 
 // Only the start is surveyed, which takes no search. A later position is left to the lookout.
-pub fn Sitting.resume(take progress: Progress, is_coached: Bool) -> Sitting {
-  Progress { game: left, best } = take progress
-  notice = if left.can_undo() {
+pub fn Sitting.resume(progress: Progress, is_coached: Bool) -> Sitting {
+  claim identical(result.game, progress.game) and identical(result.best, progress.best)
+
+  notice = if progress.game.can_undo() {
     Notice { tone: :plain, text: "It's just as you left it." }
   } else {
     Notice { tone: :welcome, text: words.welcome }
   }
 
-  var sitting = Sitting { game: left, best, notice, is_coached }
+  var sitting = Sitting { game: progress.game, best: progress.best, notice, is_coached }
   sitting.learn(Survey.of(Game.new(sitting.game.puzzle)))
   sitting.coach()
   sitting
 }
 
+// Returns none if there's nothing to keep.
 pub fn Sitting.progress(self) -> Progress? {
-  if @game.can_undo() or @best is not none { Progress { game: @game, best: @best } } else { none }
+  claim if result is some(kept) {
+    identical(kept.game, @game) and identical(kept.best, @best)
+  } else {
+    identical(@game, Game.new(@game.puzzle)) and @best is none
+  }
+
+  if @game.can_undo() or @best is not none { Progress.new(@game, @best) } else { none }
 }
 
 // The least water with which the player has finished.
@@ -231,14 +242,27 @@ pub fn App.new() -> App { App.resume(Summer {}) }
 
 // Starts on the list, with the puzzle that was last opened chosen.
 pub fn App.resume(kept: Summer) -> App {
+  claim result.sittings.size == kept.puzzles.size
+  claim every at, sitting in result.sittings { goes_on_from(sitting, kept.puzzles[at]) }
+
   var sittings = List<Sitting?>()
   for at, progress in kept.puzzles {
+    invariant sittings.size == at
+    invariant every done, sitting in sittings { goes_on_from(sitting, kept.puzzles[done]) }
+
     sittings.push(
       if progress is some(made) { Sitting.resume(made, is_coached: at == 0) } else { none }
     )
   }
 
   App { selected: kept.last_opened else 0, last_opened: kept.last_opened, sittings }
+}
+
+spec fn goes_on_from(sitting: Sitting?, progress: Progress?) -> Bool {
+  kept = progress else return sitting is none
+  sitting is some(resumed)
+    and identical(resumed.game, kept.game)
+    and identical(resumed.best, kept.best)
 }
 
 pub fn App.summer(self) -> Summer {

@@ -17,7 +17,7 @@ pub type Game {
 
 pub fn Game.new(take puzzle: Frozen<Puzzle>) -> Game {
   claim identical(result.puzzle, old puzzle) and identical(result.now, result.puzzle.start)
-  claim result.history is :empty
+  claim result.history is :empty and is_legal(result)
 
   Game { now: puzzle.start, puzzle }
 }
@@ -30,6 +30,7 @@ pub fn Game.play(edit self, move: Move) fails Refusal {
   claim succeeds == ((old @now).after(move) is not none)
   claim if (old @now).after(move) is some(next) { identical(@now, next) }
   claim if fails refusal { rules.is_true_reason(refusal, move, @now) }
+  claim if is_legal(old self) and not (old @now).is_solved() { is_legal(self) }
 
   var next = copy @now
   next.play(move)
@@ -39,6 +40,7 @@ pub fn Game.play(edit self, move: Move) fails Refusal {
 // Goes back to the start. That can be undone like a move.
 pub fn Game.restart(edit self) {
   claim is_one_step_after(self, old self) and identical(@now, @puzzle.start)
+  claim if is_legal(old self) and old @now != @puzzle.start { is_legal(self) }
 
   @go_to(@puzzle.start, :restart)
 }
@@ -68,6 +70,9 @@ pub fn Game.undo(edit self) -> Bool {
   claim result == (old @history is not :empty)
   claim result or identical(self, old self)
 
+  claim identical(@puzzle, old @puzzle)
+  claim if is_legal(old self) { is_legal(self) }
+
   :before(position, _, rest) = @history else return false
   @now = copy position.value
   @history = copy rest.value
@@ -76,8 +81,12 @@ pub fn Game.undo(edit self) -> Bool {
 
 // Every step from the start, the earliest first.
 pub fn Game.steps(self) -> List<Step> {
+  claim result == steps_of(self)
+
   var steps = List<Step>(), history = copy @history
   while history is :before(_, step, rest) {
+    invariant steps_in(history) + steps.reversed() == steps_in(@history)
+
     steps.push(step)
     history = copy rest.value
   }
@@ -87,9 +96,18 @@ pub fn Game.steps(self) -> List<Step> {
 
 // Plays a game again from the start. Returns none if a player couldn't have taken these steps.
 pub fn replay(puzzle: Frozen<Puzzle>, steps: [Step]) -> Game? {
+  claim if result is some(game) { is_legal(game) and identical(game.puzzle, puzzle) }
+  claim identical(result, replayed(puzzle, steps))
+
   var game = Game.new(puzzle)
-  for step in steps {
-    if not game.take_step(step) { return none }
+  for done, step in steps {
+    invariant is_legal(game) and identical(game.puzzle, puzzle)
+    invariant replayed(puzzle, steps[..done]) is some(so_far) and identical(so_far, game)
+
+    if not game.take_step(step) {
+      proof stays_refused(puzzle, steps, done + 1)
+      return none
+    }
   }
 
   game
@@ -132,4 +150,67 @@ pub proof fn one_more_undo(later: Game, earlier: Game, undos: Int) {
   claim identical(after_undos(later, undos + 1), after_undos(earlier, undos))
 
   if undos > 0 { one_more_undo(later, earlier, undos - 1) }
+}
+
+// A player could have reached this position, and each one in its history, from the puzzle's start.
+pub spec fn is_legal(game: Game) -> Bool { leads_to(game.puzzle.start, game.history, game.now) }
+
+spec fn leads_to(start: Position, history: History, now: Position) -> Bool {
+  :before(position, step, rest) = history else return identical(now, start)
+  after_step(start, position.value, step) is some(next)
+    and identical(next, now)
+    and leads_to(start, rest.value, position.value)
+}
+
+// The position that a step gives, or none if a player couldn't take it.
+spec fn after_step(start: Position, position: Position, step: Step) -> Position? {
+  match step {
+    :move(move) => if position.has(move) and not position.is_solved() {
+      position.after(move)
+    } else {
+      none
+    }
+    :restart => if position == start { none } else { start }
+  }
+}
+
+pub spec fn steps_of(game: Game) -> [Step] { steps_in(game.history) }
+
+spec fn steps_in(history: History) -> [Step] {
+  :before(_, step, rest) = history else return []
+  steps_in(rest.value) + [step]
+}
+
+pub spec fn replayed(puzzle: Frozen<Puzzle>, steps: [Step]) -> Game? {
+  last = steps.last() else return Game { puzzle, now: puzzle.start }
+  earlier = try replayed(puzzle, steps[..steps.size - 1])
+  Game {
+    puzzle,
+    now: try after_step(puzzle.start, earlier.now, last),
+    history: :before(Frozen.of(earlier.now), last, Frozen.of(earlier.history)),
+  }
+}
+
+// No later step makes up for one that's refused.
+proof fn stays_refused(puzzle: Frozen<Puzzle>, steps: [Step], taken: Int) {
+  require 0 <= taken <= steps.size and replayed(puzzle, steps[..taken]) is none
+  claim replayed(puzzle, steps) is none
+
+  if taken < steps.size { stays_refused(puzzle, steps[..steps.size - 1], taken) }
+}
+
+// Playing a game's steps again gives that very game, history included.
+pub proof fn replays_exactly(game: Game) {
+  require is_legal(game)
+  claim replayed(game.puzzle, steps_of(game)) is some(again) and identical(again, game)
+
+  history_replays(game.puzzle, game.history, game.now)
+}
+
+proof fn history_replays(puzzle: Frozen<Puzzle>, history: History, now: Position) {
+  require leads_to(puzzle.start, history, now)
+  claim replayed(puzzle, steps_in(history)) is some(again)
+    and identical(again, Game { puzzle, now, history })
+
+  if history is :before(position, _, rest) { history_replays(puzzle, rest.value, position.value) }
 }

@@ -18,6 +18,10 @@ import ./view
 // Pass boats over a hill by lock, with as little water as you can.
 data Options is cli.Cli {}
 
+// Nothing is ever removed, and nothing is renamed over another file, except by a save.
+claim never uses files except [io.make_folders, io.lock, io.stat, io.read, io.rename_new, io.save]
+claim never uses io.save except [store.Store.save]
+
 // How long the program has to finish after a signal such as SIGTERM.
 const time_to_stop = 5s
 

@@ -57,6 +57,17 @@ pub fn Store.load(edit self) -> Summer fails Trouble {
 }
 
 pub fn Store.save(edit self, contents: [u8]) fails Trouble {
+  // It only succeeds if the save was written.
+  claim if succeeds { io.save returned _ }
+
+  // It only writes where it has just found nothing, this run's own save, or one that's now set
+  // aside.
+  claim before io.save(_, _, _) {
+    last Store.read returned none
+      or (last Store.read returned some(seen) and (old @replaceable).has(seen))
+      or set_aside returned _
+  }
+
   found = @read()
   if found is some(there) and not @replaceable.has(there) {
     if @decode_or_set_aside(there) is not none { fail Trouble.unread }

@@ -6,9 +6,10 @@ import net
 import settings
 import tasks
 import extra/tui
-import /src/game { Game }
-import /src/puzzles { Puzzle }
-import /src/summer { Progress, Summer }
+import /src/app { App }
+import /src/keys
+import /src/puzzles
+import /src/summer { Summer }
 import ./typing
 
 const up = "\x1b[A"
@@ -33,8 +34,8 @@ fn Window.new(state_home: Setting) -> Window {
   Window { child, terminal, screen: tui.Pane.new(80, 22, 0) }
 }
 
-fn Window.shows(edit self, keys: Str, text: Str) {
-  typing.answers(@terminal, edit @screen, keys, text, 2s)
+fn Window.shows(edit self, typed: Str, text: Str) {
+  typing.answers(@terminal, edit @screen, typed, text, 2s)
 }
 
 fn at_list(state_home: Setting) -> Window {
@@ -99,21 +100,20 @@ fn has_nowhere_to_save() {
 
 // Every target has been met, and the last puzzle then has 100,000 moves in a dead end.
 fn longest_summer() -> Summer {
-  var played = Summer { last_opened: 11 }
-  for at, setting in puzzles.settings {
-    var left = Game.new(Frozen.of(Puzzle.new(setting)))
-    for move in copy left.puzzle.route { left.play(move) }
-    best = copy left
-    if at == 11 {
-      left.restart()
-      left.play(:paddle(0))
-      for _ in 1..100_000 { left.play(:gate(0)) }
+  var played = App.new()
+  for _ in puzzles.settings {
+    played.open_selected()
+    puzzle = copy played.sitting().game.puzzle
+    for move in puzzle.route {
+      played.sitting().press(keys.for_move(puzzle.start.canal.value, move))
     }
 
-    played.puzzles[at] = Progress { game: left, best }
+    played.open_next()
   }
 
-  played
+  played.sitting().restart()
+  for key in "z{"a".repeat(99_999)}".chars { played.sitting().press(key) }
+  played.summer()
 }
 
 fn loads_a_long_summer() {
