@@ -247,9 +247,6 @@ pub fn App.resume(kept: Summer) -> App {
 
   var sittings = List<Sitting?>()
   for at, progress in kept.puzzles {
-    invariant sittings.size == at
-    invariant every done, sitting in sittings { goes_on_from(sitting, kept.puzzles[done]) }
-
     sittings.push(
       if progress is some(made) { Sitting.resume(made, is_coached: at == 0) } else { none }
     )

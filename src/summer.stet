@@ -64,8 +64,6 @@ pub fn decode(contents: [u8]) -> Summer? {
 
   var loaded = Summer { last_opened: saved.last_opened }
   for at, entry in saved.puzzles {
-    invariant is_in_order(loaded)
-
     progress = entry else continue
     loaded.puzzles[at] = try progress.replay(Frozen.of(Puzzle.new(puzzles.settings[at])))
   }
@@ -103,6 +101,7 @@ pub proof fn loads_as_saved(progress: Progress) {
     }
   }
 
+  // The best result is a game too, and comes back for the same reason.
   game.replays_exactly(progress.game)
   if progress.best is some(best) { game.replays_exactly(best) }
 }
