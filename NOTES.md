@@ -44,6 +44,8 @@
 - N on the list asks "Forget this summer? Y forgets it, any other key keeps it." Y clears everything, in the save too, and chooses puzzle 1. Any other key only drops the question, except that Ctrl-C, Ctrl-L and Ctrl-Z quit, redraw and suspend as they do everywhere.
 - A save is damaged if it makes no sense, or holds anything that legal moves from the start couldn't give. One file holds all twelve puzzles, so all start afresh. It's kept under a new name, byte for byte, and is never replaced or removed. For that run the list says "A damaged save was set aside."
 - If the folder can't be read or written, play goes on. Every page's title bar says "Not saved" until a save succeeds, and the list's gives the reason. Each change tries again, and so does quitting. A sound save that this run neither loaded nor wrote is never overwritten, even by N.
+- A save that takes over a second also shows "Not saved", until it ends. Quitting waits up to 30 seconds for the last one.
+- A puzzle from an earlier run opens with "It's just as you left it.", in place of its last message.
 - Quitting in any of those four ways with changes unsaved says so on standard error, and exits with 1.
 - A second copy on the same folder leaves the screen and the save alone, prints "canal: this summer is already open in another window" on standard error, and exits with 1. A copy that was killed blocks nothing.
 - Tests never touch a player's own save.

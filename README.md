@@ -5,7 +5,7 @@ A puzzle game for the terminal. You keep the locks on a canal that crosses a hil
     stet build
     tmp/main
 
-It needs a window of at least 80 by 22, and looks best with 256 colors or more. Nothing is saved when you quit.
+It needs a window of at least 80 by 22, and looks best with 256 colors or more.
 
 | Key | What it does |
 |-|-|
@@ -16,8 +16,14 @@ It needs a window of at least 80 by 22, and looks best with 256 colors or more. 
 | U or Backspace, R | Undoes a move, restarts |
 | H, W, ? | Gives a hint, shows the program meeting the target, explains the rules |
 | Q or Esc | Goes back to the list, where Q quits |
+| N, on the list | Forgets the summer, if you then press Y |
 
 The picture shows each key beside what it works. To solve the first puzzle, press Enter and then type `a1axs1`. If a puzzle can no longer be finished, a warning at the top of the picture says how many times to undo.
+
+## Your save
+Each puzzle's game, undo history and best result are saved as you play, in `$XDG_STATE_HOME/canal/summer`. If that variable is unset or empty, it's `~/.local/state/canal/summer`. Only one window can use that folder at a time.
+
+A damaged save is renamed `damaged-1`, `damaged-2` and so on, and is never removed. If the game can't save, the title bar says "Not saved", and the list gives the reason. Quitting with changes unsaved then exits with 1.
 
 ## What's proved
 These hold on any canal that can be laid out, and not just on the twelve. They're about calls that return, so they don't rule out a crash or an endless loop.
@@ -48,6 +54,12 @@ These hold on any canal that can be laid out, and not just on the twelve. They'r
 - A warning leaves your game, your undo history and your best result alone.
 - After the first puzzle, which is coached, a key for a gate, a paddle or a boat never runs the search. A hint doesn't if the answer is already known, as it is right after another hint.
 
+**Saving**
+- Whatever a save holds, each game that's loaded from it, with every position in its undo history, comes from legal moves from that puzzle's start. Each best result is a finished game that does too.
+- Whatever you've played in a puzzle, the steps that are saved for it give back the same game, undo history and best result, and play goes on from just those. Gathering the twelve into one file with its checksum, and getting that to the disk in time, are only tested.
+- The save is only written after a look that found no file, one that this run remembers as its own, or one that it has then set aside. That it only remembers what it loaded or wrote is only tested.
+- Apart from writing the save, the program never removes or replaces a file.
+
 ## What's checked as it runs
 Opening a puzzle solves it. The route is then played from the start by the function that plays your moves, and the water that it draws becomes the target. If there were no route, or it didn't finish, the puzzle wouldn't open. A hint's route is checked in the same way, and so is the route that a warning's undos lead back to.
 
@@ -62,8 +74,11 @@ The check itself is proved: every puzzle that opens has a route from its untouch
 - Following the hints meets the target in all twelve. After stray moves, it uses the water that they forecast.
 - A canal has the locks, rises and side ponds that its plan asks for, stepping down from the summit to the rivers.
 - Whatever you're told fits the narrowest window. That's tried in every position of the first puzzle, which has the most to say, and at random in all but the last of the others.
-- Each boat's number and length show in every queue that can form, at three sizes of window, and a warning hides no key, level or boat.
+- Each boat floats on its own pool, and its number and length show, in every queue that can form, at three sizes of window, and a warning hides no key, level or boat.
+- The last key is saved however you quit, and a kill or a power cut during a save leaves a whole one. Keys don't wait for a disk that has hung, and you're told of one that's hung, full or blocked. Those are tested on a simulated machine, and the built program is also killed, run twice at once and has its terminal closed.
+- A save that's cut short or changed in any one byte counts as damaged, and only N and Y forget a sound one.
+- With all twelve finished and 100,000 moves of history, the built program shows the list within two seconds.
 - The wording, the keys, the stars, and everything else on the screen.
 
 ## The code
-In src/, canal.stet and rules.stet have the rules, account.stet the water's account, solver.stet and puzzles.stet the targets, and game.stet the undo. outlook.stet finds dead ends, and lookout.stet runs it on another thread. app.stet has the state of the interface, words.stet what it says, and view.stet the pages and their keys. scene.stet draws the canal.
+In src/, canal.stet and rules.stet have the rules, account.stet the water's account, solver.stet and puzzles.stet the targets, and game.stet the undo. outlook.stet finds dead ends, and lookout.stet runs it on another thread. summer.stet has what's saved, store.stet the folder that it's in, and saver.stet the task that saves it. app.stet has the state of the interface, words.stet what it says, and view.stet the pages and their keys. scene.stet draws the canal.
