@@ -1,7 +1,7 @@
 # Notes
 
 ## Open questions about the spec
-- If a save couldn't be read at the start and can be later, should this run's play be merged into it? For now it isn't: the save is left alone, and the run goes on saying "Not saved".
+None.
 
 ## Rules that must always hold
 1. Water only runs from higher to lower.
@@ -17,10 +17,17 @@
 11. Quitting and starting again changes no game, undo history or best result.
 12. Whatever a save holds, I'm never given a position or a result that the rules don't allow.
 13. Nothing that was saved is lost unless I ask, and I'm told whenever my play isn't being saved.
+14. A move that swings gates for me leaves the canal just as if I'd swung them by their own keys first.
+15. The targets are 200, 480, 520, 500, 720, 480, 720, 660, 700, 1,320, 900 and 960 m³, and each can be met without pressing a gate's key.
 
 ## Other rules that a player would notice
 - Each puzzle has its own reservoir, with less in it than the one before.
-- A paddle is one move: it's raised, the water runs until it stops, and it drops. It's refused while a gate of a lock that it would change is open.
+- A paddle, a side pond's included, is one move: each open gate of the locks that it joins shuts, the water runs until it stops, and the paddle drops. Other gates stay as they are.
+- A boat's number is one move: her next gate opens if it's shut, she goes through, and it stays open. If its levels differ, the reason is the one that the gate's own key gives, even if there's no room beyond it either.
+- If a boat has no room, or a paddle's water can't run, that's the reason given, and no gate swings.
+- One U takes back such a move, gates and all, and it counts once in a dead end's number of undos.
+- Its message names each gate that swung, then what the boat or the water did, and all of it shows at 80 by 22. If it finishes the puzzle, a short form goes before the result. If the coach's advice takes more than a row, it leaves out where the water came from.
+- Hints, the first puzzle's coaching and W work each gate by its own key.
 - The rivers and the summit keep their levels. The reservoir makes up what the summit gives, and that's the water used. A fill that the reservoir can't finish is refused whole.
 - A centimetre of a lock or a side pond is 1 m³. If two of them can't meet exactly, the odd centimetre stays in the higher one.
 - A lock or a pond can't drain below its own lowest level. What overfills one spills to the river.
@@ -44,6 +51,7 @@
 - N on the list asks "Forget this summer? Y forgets it, any other key keeps it." Y clears everything, in the save too, and chooses puzzle 1. Any other key only drops the question, except that Ctrl-C, Ctrl-L and Ctrl-Z quit, redraw and suspend as they do everywhere.
 - A save is damaged if it makes no sense, or holds anything that legal moves from the start couldn't give. One file holds all twelve puzzles, so all start afresh. It's kept under a new name, byte for byte, and is never replaced or removed. For that run the list says "A damaged save was set aside."
 - If the folder can't be read or written, play goes on. Every page's title bar says "Not saved" until a save succeeds, and the list's gives the reason. Each change tries again, and so does quitting. A sound save that this run neither loaded nor wrote is never overwritten, even by N.
+- A save that couldn't be read at the start is never merged with that run's play. If it can be read later and is sound, it's left alone, and the run goes on saying "Not saved".
 - A save that takes over a second also shows "Not saved", until it ends. Quitting waits up to 30 seconds for the last one.
 - A puzzle from an earlier run opens with "It's just as you left it.", in place of its last message.
 - Quitting in any of those four ways with changes unsaved says so on standard error, and exits with 1.
