@@ -185,6 +185,11 @@ pub fn Canal.summit(self) -> Size {
 
 pub fn Canal.pond_count(self) -> Size { @paddles.size - @gate_count }
 
+// Whether this pool is a lock, with this gate at one end of it.
+pub fn Canal.is_lock_gate(self, gate: Size, pool: Size) -> Bool {
+  @pools[pool].kind is :lock and (pool == gate or pool == gate + 1)
+}
+
 // The pool in which a boat with this heading starts.
 pub fn Canal.origin(self, heading: Heading) -> Size {
   if heading is :east { 0 } else { @gate_count }

@@ -1,7 +1,8 @@
-// Slow, plain answers to compare with the solver's. They share nothing with it but the rules.
+// Slow, plain answers to compare with the program's. They share nothing with it but the rules for
+// a single move.
 import ./game { Game }
 import ./keys
-import ./rules { Position }
+import ./rules { Move, Position }
 
 const move_keys = "asdfgzxcvbjk12345"
 
@@ -34,4 +35,18 @@ pub fn fewest_undos(game: Game) -> Size {
   }
 
   undos
+}
+
+// Makes a move the long way, by swinging each gate that a refusal names and trying again.
+pub fn by_hand(start: Position, move: Move) -> Position? {
+  var position = copy start
+  loop {
+    position.play(move) catch refusal {
+      :gate_is_open(gate) | :gate_is_shut(_, gate) = refusal else return none
+      position = try position.after(:gate(gate))
+      continue
+    }
+
+    return position
+  }
 }

@@ -93,6 +93,24 @@ test "in random play nowhere is overcrowded, the account adds up and refusals ar
   }
 }
 
+test "in random play each turn leaves the canal as swinging its gates by hand would" (
+  number: Number,
+  seed: u64,
+) {
+  var position = Position.new(Canal.new(settings[number].plan)), rng = random.new(seed)
+  typed = "asdfgzxcvbjk12345".char_list()
+  for _ in 0..300 {
+    move = keys.move_for(position.canal.value, typed[rng.below(typed.size)]) else continue
+    expected = model.by_hand(position, move)
+    position = position.take_turn(move) catch refusal {
+      expect expected is none and refusal is not :gate_is_open(_) | :gate_is_shut(_, _)
+      continue
+    }
+
+    expect position == expected
+  }
+}
+
 test "no puzzle can be finished with less than its target" {
   set_time_limit(120s)
   plan = settings[each(0..settings.size)].plan

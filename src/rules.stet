@@ -243,6 +243,34 @@ pub fn Position.after(self, move: Move) -> Position? {
   next
 }
 
+// A *turn* is what one key does: the moves of any gates that are in a move's way, and then that
+// move. This returns the position that it gives, so a turn that's refused swings nothing.
+pub fn Position.take_turn(self, move: Move) -> Position fails Refusal {
+  require @has(move)
+
+  var next = copy self
+  for gate in 0..@is_open.size {
+    if @is_in_way(gate, move) { next.play(:gate(gate)) }
+  }
+
+  next.play(move)
+  next
+}
+
+fn Position.is_in_way(self, gate: Size, move: Move) -> Bool {
+  match move {
+    :gate(_) => false
+    :paddle(paddle) => {
+      (a, b) = @canal.paddles[paddle]
+      @is_open[gate] and (@canal.is_lock_gate(gate, a) or @canal.is_lock_gate(gate, b))
+    }
+    :boat(boat) => {
+      here = @places[boat]
+      not @is_open[gate] and gate == min(here, here + @canal.boats[boat].heading.step)
+    }
+  }
+}
+
 // The pool on the other side of a paddle, if `at` is on one side of it.
 spec fn across(sides: (Size, Size), at: Int) -> Size? {
   if sides.0 == at { sides.1 } else if sides.1 == at { sides.0 } else { none }
