@@ -2,7 +2,7 @@
 import ./puzzles { Puzzle }
 import ./rules { Move, Position, Refusal }
 
-// What one undo takes back.
+// What one undo takes back. A move includes the gates that swung for it.
 pub type Step = move(Move) | restart
 
 // Earlier positions, the latest first, each with the step that left it. The screen's library copies
@@ -32,9 +32,7 @@ pub fn Game.play(edit self, move: Move) fails Refusal {
   claim if fails refusal { rules.is_true_reason(refusal, move, @now) }
   claim if is_legal(old self) and not (old @now).is_solved() { is_legal(self) }
 
-  var next = copy @now
-  next.play(move)
-  @go_to(next, :move(move))
+  @go_to(@now.take_turn(move), :move(move))
 }
 
 // Goes back to the start. That can be undone like a move.

@@ -49,6 +49,7 @@ test "steps that a player couldn't have taken give no game" {
 
   expect replay(puzzle, [:move(:gate(1))]) is none  // The levels differ.
   expect replay(puzzle, [:move(each(Move.gate(2), Move.paddle(2), Move.boat(1)))]) is none
+  expect replay(puzzle, [:move(:boat(0)), :move(:boat(0))]) is none
   expect replay(puzzle, [:restart]) is none
   expect replay(puzzle, finish + [Step.move(:gate(1))]) is none
 }

@@ -405,12 +405,11 @@ fn Position.swing_gate(edit self, gate: Size) {
 // to the river.
 pub data Flow { from: Size, to: Size, amount: Int, kept: Int }
 
-// Returns what would run if this paddle were raised.
+// Returns what would run if this paddle were raised, once its locks' gates were shut.
 pub fn Position.flow(self, paddle: Size) -> Flow fails Refusal {
   (a, b) = @canal.paddles[paddle]
   if @levels[a] == @levels[b] { fail Refusal.already_level(paddle) }
   (from, to) = if @levels[a] > @levels[b] { (a, b) } else { (b, a) }
-  if (@open_gate_of(from) else @open_gate_of(to)) is some(gate) { fail Refusal.gate_is_open(gate) }
 
   source = @canal.pools[from]
   drop = @levels[from] - @levels[to]
@@ -448,6 +447,10 @@ fn Position.open_gate_of(self, at: Size) -> Size? {
 
 fn Position.raise_paddle(edit self, paddle: Size) {
   flow = @flow(paddle)
+  if (@open_gate_of(flow.from) else @open_gate_of(flow.to)) is some(gate) {
+    fail Refusal.gate_is_open(gate)
+  }
+
   if @canal.pools[flow.from].kind is :summit {
     @reservoir -= flow.amount
   } else {

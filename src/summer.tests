@@ -65,11 +65,12 @@ test "a save with a good checksum is still damaged if legal moves couldn't give 
   route = first_route()
   sound = SavedProgress { game: route, best: route }
   expect decode(forged(sound)) is not none
+  expect decode(forged(SavedProgress { game: copy route[1..], best: copy route[1..] })) is not none
 
   expect decode(forged(sound, last_opened: 12)) is none
   expect decode(forged(sound, count: each(11, 13))) is none
-  expect decode(forged(SavedProgress { ..sound, game: copy route[1..] })) is none
-  expect decode(forged(SavedProgress { ..sound, best: copy route[1..] })) is none
+  expect decode(forged(SavedProgress { ..sound, game: copy route[2..] })) is none
+  expect decode(forged(SavedProgress { ..sound, best: copy route[2..] })) is none
   expect decode(forged(SavedProgress { ..sound, best: copy route[..route.size - 1] })) is none
 }
 
