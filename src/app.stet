@@ -8,7 +8,9 @@ import ./rules { Move, Position }
 import ./summer { Progress, Summer }
 import ./words
 
-pub type Tone = welcome | plain | hint | refusal
+// A finished puzzle shows its result in place of the last move, unless that move swung a gate. Its
+// notice is then a `parting`, and both are shown.
+pub type Tone = welcome | plain | parting | hint | refusal
 
 // What the player was last told.
 pub data Notice { tone: Tone, text: Text }
@@ -139,10 +141,18 @@ fn Sitting.play(edit self, move: Move) {
   proof game.one_more_undo(@game, old @game, @outlook?.undos else 0)
   @outlook = @outlook?.after_move() else outlook.recall(@surveys.value, @game)
   @motion = Motion.of_move(before, move)
-  @say(:plain, words.describe(move, before, @game.now))
-  @coach()
+  @report(move, before)
   is_beaten = @least_water() is some(least) and least <= @game.now.water_used()
   if @game.now.is_solved() and not is_beaten { @best = @game }
+}
+
+fn Sitting.report(edit self, move: Move, before: Position) {
+  advice = @coaching()
+  has_swung_gates = move is not :gate(_) and before.is_open != @game.now.is_open
+  is_parting = has_swung_gates and @game.now.is_solved()
+  is_brief = is_parting or (has_swung_gates and advice.char_count() > words.row_length)
+  text = words.describe(move, before, @game.now, is_brief) + advice
+  @say(if is_parting { :parting } else { :plain }, text)
 }
 
 pub fn Sitting.undo(edit self) {
@@ -192,8 +202,11 @@ pub fn Sitting.hint(edit self) {
   @say(:hint, @hint_text())
 }
 
-fn Sitting.coach(edit self) {
-  if @is_coached and not @game.now.is_solved() { @notice.text.add(" {@hint_text()}") }
+fn Sitting.coach(edit self) { @notice.text.add(@coaching()) }
+
+// What the coach adds to a notice, if anything.
+fn Sitting.coaching(edit self) -> Text {
+  if @is_coached and not @game.now.is_solved() { " {@hint_text()}" } else { "" }
 }
 
 // Gives the next move of the best way on from here, and says if that misses the target.

@@ -312,7 +312,8 @@ fn show_sitting(sitting: Sitting, number: Int, rows: Size, ending: Str) {
   if sitting.notice.tone is :refusal {
     paragraph(sitting.notice.text, Style { color: :red, bold: true })
   } else if now.is_solved() {
-    paragraph(ending, Style { color: :green, bold: true })
+    last_move = if sitting.notice.tone is :parting { "{sitting.notice.text} " } else { "" }
+    paragraph(last_move + ending, Style { color: :green, bold: true })
   } else if sitting.notice.tone is :hint {
     paragraph(sitting.notice.text, Style { color: :yellow })
   } else if sitting.notice.tone is :welcome and not has_lesson {

@@ -350,16 +350,34 @@ test "no keys, waits or window sizes make it panic" (number: Number, steps: [Ste
   expect not player.types("").contains("…") and not player.session.has_quit()
 }
 
-// Presses a key, and expects the two rows above the list of keys to hold all that the player is
-// being told.
+// Returns what the two rows above the list of keys say after these keys.
+fn Player.message_after(edit self, typed: Str) -> Text { message_on(@types(typed), rows_below: 1) }
+
+fn message_on(screen: Str, rows_below: Size) -> Text {
+  [first, second, ..] =
+    screen.lines().last_items(rows_below + 2) else panic("there are too few rows")
+  "{first.trim()} {second.trim()}".trim()
+}
+
+// Presses a key, and expects the message to hold all that the player is being told, and to name
+// each gate that the key's move swung.
 fn Player.reads_all_after(edit self, key: Char) {
-  [.., first, second, _] = @types("{key}").lines() else panic("the screen has too few rows")
-  shown = "{first.trim()} {second.trim()}"
+  before = @now()
+  shown = @message_after("{key}")
   sitting = @app.sitting()
-  if sitting.game.now.is_solved() and sitting.notice.tone is not :refusal {
-    expect shown.trim() == words.verdict(sitting.game.now.water_used(), sitting.game.puzzle.target)
+  verdict = words.verdict(sitting.game.now.water_used(), sitting.game.puzzle.target)
+  if sitting.notice.tone is :parting {
+    expect shown == "{sitting.notice.text} {verdict}"
+  } else if sitting.game.now.is_solved() and sitting.notice.tone is not :refusal {
+    expect shown == verdict
   } else {
-    expect shown.trim() == sitting.notice.text
+    expect shown == sitting.notice.text
+  }
+
+  if keys.move_for(before.canal.value, key) is none { return }
+  (first_sentence, _) = shown.cut('.')
+  for gate, is_open in sitting.game.now.is_open {
+    if is_open != before.is_open[gate] { expect first_sentence.contains(" {keys.for_gate(gate)} ") }
   }
 }
 
@@ -742,4 +760,60 @@ test "every target is met without pressing a gate's key" {
   }
 
   expect player.types("").contains("12 of 12 finished, 36 of 36 stars, 8,160 m³ against 8,160")
+}
+
+test "a message names the gates that swung, and then what the boat or the water did" {
+  set_time_limit(120s)
+  for (number, typed, message) in [
+    (4, "12", "Gate F opens. Juniper (2) moves into the east lock."),
+    (2, "z1x1", "Gate S opens. Barley (1) is through, and sails on with a wave."),
+    (6, "1j", "Gate S shuts. 120 m³ runs from the lock into pond J."),
+    (8, "adx", "Gates A and D shut. 220 m³ runs from the upper lock into the lower lock."),
+    (
+      12,
+      "cvcdv",
+      "Gate D shuts. 240 m³ runs from the upper east lock into the lower east lock. That's more than it can hold, so 240 m³ spills to the river.",
+    ),
+    (
+      1,
+      "1x1",
+      "Gate S opens. Heron (1) is through. ★★★ All through! You used 200 m³, exactly the target of 200 m³. Press Enter to go on, or R to try again.",
+    ),
+  ] {
+    var player = Player.new(number, (80, 22))
+    expect player.message_after(typed) == message
+  }
+}
+
+test "any boat's last move fits beside the longest result" {
+  first = puzzles.settings[0]
+  ending = words.verdict(3900, 1320)
+  for boat in puzzles.settings.flat_map(setting => setting.plan.boats) {
+    var setting = copy first
+    setting.plan.boats[0].name = boat.name
+    var sitting = Sitting.new(Frozen.of(puzzles.Puzzle.new(setting)))
+    var session = ui.Session.new((80, 22))
+    for key in "1x1".chars { sitting.press(key) }
+    frame = session.render((edit provider) => with ui.View = edit provider {
+      show_sitting(sitting, 1, 22, ending)
+    })
+
+    expect message_on(frame.text(), rows_below: 0)
+      == "Gate S opens. {boat.name} (1) is through. {ending}"
+  }
+}
+
+test "the coach, a hint and W still work each gate by its own key" {
+  var player = Player.new(1, (80, 22))
+  expect player.message_after("1")
+    == "Gate A opens. Heron (1) moves into the lock. Press A to shut the gate."
+  expect player.message_after("x")
+    == "Gate A shuts. 200 m³ runs from the reservoir into the lock. Press S to open the gate."
+  expect player.message_after("rax")
+    == "Gate A shuts. 200 m³ runs into the lock. Press Z to let water from the lock into the river. At best you'll use 400 m³, so undo to meet the target."
+
+  player = Player.new(2, (80, 22))
+  expect player.message_after("z1h") == "Press A to shut the gate."
+  _ = player.types("w")
+  expect player.waits(55).contains("Key A. Gate A swings open.")
 }

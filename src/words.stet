@@ -5,6 +5,9 @@ import ./rules { Move, Position, Refusal }
 
 const metres_per_length = 7
 
+// The narrowest window has two rows of this length for all that's said about a move.
+pub const row_length = 78
+
 pub const welcome =
   "A [letter] swings a gate, a (letter) raises a paddle, and a number moves a boat."
 
@@ -85,28 +88,44 @@ pub fn explain(refusal: Refusal, position: Position) -> Text {
   }
 }
 
-// Says what a move did.
-pub fn describe(move: Move, before: Position, after: Position) -> Text {
+// Says what a move did, and which gates swung for it. The brief form leaves room to say more.
+pub fn describe(move: Move, before: Position, after: Position, is_brief: Bool = false) -> Text {
   canal = after.canal.value
+  gates = describe_gates(before, after)
   match move {
     :gate(gate) =>
       "Gate {keys.for_gate(gate)} {if after.is_open[gate] { "swings open" } else { "is shut" }}."
-    :boat(boat) if after.has_arrived(boat) =>
-      "{boat_name(canal, boat)} is through, and sails on with a wave."
-    :boat(boat) => "{boat_name(canal, boat)} moves into {pool_name(canal, after.places[boat])}."
-    :paddle(paddle) =>
-      describe_flow(canal, before.flow(paddle) catch _ { panic("the move was allowed") })
+    :boat(boat) if after.has_arrived(boat) => "{gates}{boat_name(canal, boat)} is through{if is_brief { "" } else { ", and sails on with a wave" }}."
+    :boat(boat) =>
+      "{gates}{boat_name(canal, boat)} moves into {pool_name(canal, after.places[boat])}."
+    :paddle(paddle) => {
+      flow = before.flow(paddle) catch _ { panic("the move was allowed") }
+      gates + describe_flow(canal, flow, is_brief)
+    }
   }
 }
 
-fn describe_flow(canal: Canal, flow: rules.Flow) -> Text {
-  source = if canal.pools[flow.from].kind is :summit {
-    "the reservoir"
+// Returns a sentence and a space, or nothing if no gate swung. A turn's gates all swing one way.
+fn describe_gates(before: Position, after: Position) -> Text {
+  swung = List
+    .filled_by(after.is_open.size, gate => Size(gate))
+    .filter(gate => before.is_open[gate] != after.is_open[gate])
+  first = swung.first() else return ""
+  names = swung.map(gate => "{keys.for_gate(gate)}").join(" and ")
+  verb = if after.is_open[first] { "open" } else { "shut" }
+  if swung.size == 1 { "Gate {names} {verb}s. " } else { "Gates {names} {verb}. " }
+}
+
+fn describe_flow(canal: Canal, flow: rules.Flow, is_brief: Bool) -> Text {
+  source = if is_brief {
+    ""
+  } else if canal.pools[flow.from].kind is :summit {
+    " from the reservoir"
   } else {
-    pool_name(canal, flow.from)
+    " from {pool_name(canal, flow.from)}"
   }
 
-  ran = "{volume(flow.amount)} runs from {source} into {pool_name(canal, flow.to)}."
+  ran = "{volume(flow.amount)} runs{source} into {pool_name(canal, flow.to)}."
   if flow.kept == flow.amount or canal.pools[flow.to].kind is :river { return ran }
   "{ran} That's more than it can hold, so {volume(flow.amount - flow.kept)} spills to the river."
 }
