@@ -1,4 +1,5 @@
 // These tests run the real main, again and again, on a simulated machine with a disk of its own.
+import codec
 import extra/tui
 import server/scenarios {
   HostProcess, becomes_true, power_loss, read_file, read_file_bytes, remove_file, set_disk_fault,
@@ -77,6 +78,51 @@ test "results, games and their histories are there after coming back" with scena
     expect window.row("Primrose").ends_with("★★★ 200 of 200   in hand")
     expect window.row("Miller").ends_with("★★★ 480 of 480")
     window.shows("", "Summer: 2 of 12 finished, 6 of 36 stars, 680 m³ against 680")
+  })
+}
+
+test "one undo takes back a move with its gates after coming back" with scenarios {
+  on_machine(() => {
+    var window = Window.new()
+    window.shows("{down.repeat(5)}\r1j", "Drawn 0 m³: locks -120, side ponds +120, rivers 0")
+    window.shows("", "[S]")
+    window.shows("q", "in hand")
+    window.comes_back()
+    window.shows("\ru", "/S/")
+    window.shows("", "Drawn 0 m³: locks 0, side ponds 0, rivers 0")
+
+    // Boat 1 is in the full lock, since gate A is her next.
+    window.shows("1", "Gate A won't open: the lock is 3.60 m higher")
+    window.shows("ur", "This is the start already.")
+  })
+}
+
+// The program wrote this before boats and paddles swung gates, after `a1axs1` in the first puzzle
+// and `za1ax` in the second.
+const earlier_save = """
+  gmQg+n9sgjgUTpVmwV8YwXL9AMFfGMFMmgDBXxjBcv0AwV8YwQPkAcFfGMFy/QHBXxjBTJoAZsFfGMFy
+  /QDBXxjBTJoAwV8YwXL9AMFfGMED5AHBXxjBcv0BwV8YwUyaAII4FE6V4GXBXxjBA+QAwV8YwXL9AMFf
+  GMFMmgDBXxjBcv0AwV8YwQPkAeDg4ODg4ODg4OABYPwguw==
+  """
+
+test "a save from before moves swung gates has the same games, undo steps and results"
+    with scenarios {
+  on_machine(() => {
+    write_file(
+      save_path,
+      codec.from_base64(earlier_save.replace("\n", "")) else panic("it's base64"),
+    )
+    window = Window.new()
+    expect not window.screen().contains("damaged")
+    expect window.row("Primrose").ends_with("★★★ 200 of 200")
+    expect window.row("Miller").ends_with("in hand")
+    for (choice, undos) in [("", 5), ("\x1b[A", 6)] {
+      window.shows("{choice}\r{"u".repeat(undos - 1)}8", "no boat 8")
+      window.shows("u", "Undone.")
+      window.shows("r", "This is the start already.")
+      window.shows("u", "There's nothing to undo.")
+      window.shows("q", "★★★ 200 of 200")
+    }
   })
 }
 
