@@ -10,15 +10,17 @@ It needs a window of at least 80 by 22, and looks best with 256 colors or more.
 | Key | What it does |
 |-|-|
 | A S D F G | Opens or shuts a gate, from west to east |
-| Z X C V B | Raises that gate's paddle |
-| J K | Raises a side pond's paddle |
-| 1 to 5 | Moves a boat through the next gate |
+| Z X C V B | Raises that gate's paddle, after shutting the gates of the locks that it joins |
+| J K | Raises a side pond's paddle, after shutting its lock's gates |
+| 1 to 5 | Moves a boat through the next gate, and opens it first if it's shut and its levels match |
 | U or Backspace, R | Undoes a move, restarts |
 | H, W, ? | Gives a hint, shows the program meeting the target, explains the rules |
 | Q or Esc | Goes back to the list, where Q quits |
 | N, on the list | Forgets the summer, if you then press Y |
 
-The picture shows each key beside what it works. To solve the first puzzle, press Enter and then type `a1axs1`. If a puzzle can no longer be finished, a warning at the top of the picture says how many times to undo.
+The picture shows each key beside what it works. To solve the first puzzle, press Enter and then type `1x1`. Boats and paddles swing their own gates, so you never need a gate's key, and one U takes back such a move, gates and all. Hints, the first puzzle's coaching and W show the long way, `a1axs1`, since it teaches how a lock works.
+
+If a puzzle can no longer be finished, a warning at the top of the picture says how many times to undo.
 
 ## Your save
 Each puzzle's game, undo history and best result are saved as you play, in `$XDG_STATE_HOME/canal/summer`. If that variable is unset or empty, it's `~/.local/state/canal/summer`. Only one window can use that folder at a time.

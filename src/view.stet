@@ -266,10 +266,11 @@ const help = """
     J K         Raise the paddle between a lock and its side pond.
     1 to 5      Move a boat forward through the next gate.
 
-  A lock's gates have to be shut before its level can change. Boats going the
-  same way can share its 21 m. The reservoir keeps the summit full, and what
-  reaches a river is gone. A centimetre in a lock or a pond is 1 m³, and the
-  line under the picture says where the reservoir's water is now.
+  You can skip the gates' keys. A boat opens her gate if its levels match, and
+  a paddle first shuts the gates of its locks. One U takes it all back.
+  Boats going the same way can share a lock's 21 m. The reservoir keeps the
+  summit full, and what reaches a river is gone. A centimetre in a lock or a
+  pond is 1 m³, and the line under the picture says where the water is now.
   """
 
 fn help_page(edit app: App) {

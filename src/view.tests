@@ -316,6 +316,8 @@ test "the help fits the smallest window, with the puzzle's lesson" {
   expect player.types("").contains("In a staircase")
   screen = player.types("?")
   expect screen.contains("How to keep a lock") and screen.contains("should go last.")
+  expect screen.contains("You can skip the gates' keys.")
+  expect help.lines().all(line => screen.contains(line))
   expect player.types("x").contains("locks 0, rivers 0")
 }
 
