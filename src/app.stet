@@ -95,7 +95,7 @@ pub fn Sitting.press(edit self, key: Char) {
   // A key is refused exactly when it has no move that can be made.
   claim (@notice.tone is :refusal) == (after_key(old @game.now, key) is none)
 
-  // It then changes nothing. Otherwise it makes that one move, which undo can take back.
+  // It then changes nothing. Otherwise it takes that one turn, which one undo takes back.
   claim if after_key(old @game.now, key) is some(next) {
     identical(@game.now, next) and game.is_one_step_after(@game, old @game)
   } else {
@@ -128,7 +128,11 @@ pub fn Sitting.press_idle_key(edit self) {
 
 spec fn after_key(position: Position, key: Char) -> Position? {
   move = try keys.move_for(position.canal.value, key)
-  if position.has(move) and not position.is_solved() { position.after(move) } else { none }
+  if position.has(move) and not position.is_solved() {
+    rules.after_turn(position, move)
+  } else {
+    none
+  }
 }
 
 fn Sitting.play(edit self, move: Move) {

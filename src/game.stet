@@ -26,10 +26,10 @@ pub fn Game.play(edit self, move: Move) fails Refusal {
   claim if fails { identical(self, old self) }
   claim if succeeds { is_one_step_after(self, old self) }
 
-  // It allows just the moves that the rules do, and the new position is the one that they give.
-  claim succeeds == ((old @now).after(move) is not none)
-  claim if (old @now).after(move) is some(next) { identical(@now, next) }
-  claim if fails refusal { rules.is_true_reason(refusal, move, @now) }
+  // It allows just the turns that the rules do, and the new position is the one that they give.
+  claim succeeds == (rules.after_turn(old @now, move) is not none)
+  claim if rules.after_turn(old @now, move) is some(next) { identical(@now, next) }
+  claim if fails refusal { rules.stops_turn(refusal, move, @now) }
   claim if is_legal(old self) and not (old @now).is_solved() { is_legal(self) }
 
   @go_to(@now.take_turn(move), :move(move))
@@ -164,7 +164,7 @@ spec fn leads_to(start: Position, history: History, now: Position) -> Bool {
 spec fn after_step(start: Position, position: Position, step: Step) -> Position? {
   match step {
     :move(move) => if position.has(move) and not position.is_solved() {
-      position.after(move)
+      rules.after_turn(position, move)
     } else {
       none
     }
