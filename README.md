@@ -34,19 +34,21 @@ These hold on any canal that can be laid out, and not just on the twelve. They'r
 - A lock or a pond only rises when a paddle joins it to higher water, only falls when a paddle joins it to lower water, and never passes that water's level.
 - The reservoir only goes down when a paddle at the summit is raised, and by just what the lock gains. Water never returns to it, or leaves a river.
 - A paddle runs until the levels meet, the higher side is at its lowest, or only an odd centimetre is left. Nothing spills unless the lower side is full, and there's always a river that it can reach without running uphill.
-- A paddle is allowed exactly when water would run, the gates of the locks that it joins are shut, and the reservoir can finish any fill.
+- A paddle is allowed exactly when water would run and the reservoir can finish any fill. The water only runs once the gates of the locks that it joins are shut.
 - The water in the reservoir, the locks, the ponds and the rivers always adds up to what there was at the start.
 - The account's figures for the locks, the side ponds and the rivers are what each has gained, and they add up to the water used. Printing them is only tested.
 
 **Gates and boats**
-- A gate's move is allowed exactly when its two levels match, and they go on matching while it's open. No other move swings it.
-- A boat only moves when it's asked to, one step forward, through a gate that was already open. It's only refused if it has arrived, the gate is shut or there's no room.
+- A gate's move is allowed exactly when its two levels match, and they go on matching while it's open.
+- A paddle shuts the open gates of the locks that it joins, and a boat opens her next gate if it's shut. Otherwise a gate only swings by its own key.
+- A move that swings gates leaves the canal just as if you'd swung them by their own keys first, and is refused exactly when one of those steps would be.
+- A boat only moves when it's asked to, one step forward, through an open gate. It's only refused if it has arrived, the gate's levels differ or there's no room.
 - A lock never holds more than 21 m of boats, or two that face opposite ways. The summit never holds more boats than it has berths.
 
 **Moves and undo**
-- A key for a gate, a paddle or a boat makes the one move that the rules give, or is refused. Which key names which move is only tested.
-- A refused move leaves the water, the gates, the boats, the undo history and your best result as they were. The reason that the rules give for it is true. Putting that into words is only tested.
-- Undo restores the game exactly as it was before the last move or restart, history included.
+- A key for a gate, a paddle or a boat makes the one move that the rules give, with the gates that swing for it, or is refused. Which key names which move is only tested.
+- A refused move leaves the water, the gates, the boats, the undo history and your best result as they were. The reason that the rules give for it is true, and is never that a gate is open or shut. Putting that into words is only tested.
+- Undo restores the game exactly as it was before the last move or restart, gates and history included.
 - Hints, animation and going from page to page leave each puzzle's game and history alone.
 - Your best result is the least water with which you've finished, and an undo or a restart keeps it. Its stars are only tested.
 
@@ -59,23 +61,24 @@ These hold on any canal that can be laid out, and not just on the twelve. They'r
 **Saving**
 - Whatever a save holds, each game that's loaded from it, with every position in its undo history, comes from legal moves from that puzzle's start. Each best result is a finished game that does too.
 - Whatever you've played in a puzzle, the steps that are saved for it give back the same game, undo history and best result, and play goes on from just those. Gathering the twelve into one file with its checksum, and getting that to the disk in time, are only tested.
+- A move that was allowed before boats and paddles swung gates still gives the same position. That a whole save from then opens is only tested.
 - The save is only written after a look that found no file, one that this run remembers as its own, or one that it has then set aside. That it only remembers what it loaded or wrote is only tested.
 - Apart from writing the save, the program never removes or replaces a file.
 
 ## What's checked as it runs
-Opening a puzzle solves it. The route is then played from the start by the function that plays your moves, and the water that it draws becomes the target. If there were no route, or it didn't finish, the puzzle wouldn't open. A hint's route is checked in the same way, and so is the route that a warning's undos lead back to.
+Opening a puzzle solves it. The route is then played from the start by the same rules as your moves, with each gate worked by its own key, and the water that it draws becomes the target. If there were no route, or it didn't finish, the puzzle wouldn't open. A hint's route is checked in the same way, and so is the route that a warning's undos lead back to.
 
 The check itself is proved: every puzzle that opens has a route from its untouched start, in which the rules allow each move, every boat gets through, and exactly the target leaves the reservoir.
 
 ## What's only tested
-- All twelve puzzles have a route, and typing its keys meets the target.
+- All twelve puzzles have a route, and typing its keys meets the target, with the gates' keys or without them.
 - No target can be beaten. That's tested by trying every move in each of the twelve.
 - The solver finds the least water from other positions too. That's compared with trying every move on small canals, with locks on one side or both, with and without a limit on berths, and from the middle of a game.
 - A warning means that there's no way to finish, and fewer undos wouldn't give one. That's compared with trying every move, in random play on small hills and in the first nine puzzles.
 - In the last puzzle, which takes the longest to search, the built program warns within two seconds, keys don't wait for it, and asking for a hint again costs no wait.
 - Following the hints meets the target in all twelve. After stray moves, it uses the water that they forecast.
 - A canal has the locks, rises and side ponds that its plan asks for, stepping down from the summit to the rivers.
-- Whatever you're told fits the narrowest window. That's tried in every position of the first puzzle, which has the most to say, and at random in all but the last of the others.
+- A move's message names each gate that swung, and whatever you're told fits the narrowest window. That's tried in every position of the first puzzle, which has the most to say, and at random in all but the last of the others.
 - Each boat floats on its own pool, and its number and length show, in every queue that can form, at three sizes of window, and a warning hides no key, level or boat.
 - The last key is saved however you quit, and a kill or a power cut during a save leaves a whole one. Keys don't wait for a disk that has hung, and you're told of one that's hung, full or blocked. Those are tested on a simulated machine, and the built program is also killed, run twice at once and has its terminal closed.
 - A save that's cut short or changed in any one byte counts as damaged, and only N and Y forget a sound one.
