@@ -28,7 +28,7 @@ Each puzzle's game, undo history and best result are saved as you play, in `$XDG
 A damaged save is renamed `damaged-1`, `damaged-2` and so on, and is never removed. If the game can't save, the title bar says "Not saved", and the list gives the reason. Quitting with changes unsaved then exits with 1.
 
 ## What's proved
-These hold on any canal that can be laid out, and not just on the twelve. They're about calls that return, so they don't rule out a crash or an endless loop.
+These hold on any canal that can be laid out, and not just on the twelve. They don't rule out a crash or an endless loop. Which key does what is only tested, and so are all the words, figures and pictures on the screen.
 
 **Water**
 - A lock or a pond only rises when a paddle joins it to higher water, only falls when a paddle joins it to lower water, and never passes that water's level.
@@ -36,34 +36,33 @@ These hold on any canal that can be laid out, and not just on the twelve. They'r
 - A paddle runs until the levels meet, the higher side is at its lowest, or only an odd centimetre is left. Nothing spills unless the lower side is full, and there's always a river that it can reach without running uphill.
 - A paddle is allowed exactly when water would run and the reservoir can finish any fill. The water only runs once the gates of the locks that it joins are shut.
 - The water in the reservoir, the locks, the ponds and the rivers always adds up to what there was at the start.
-- The account's figures for the locks, the side ponds and the rivers are what each has gained, and they add up to the water used. Printing them is only tested.
+- The account's figures for the locks, the side ponds and the rivers are what each has gained, and they add up to the water used.
 
 **Gates and boats**
-- A gate's move is allowed exactly when its two levels match, and they go on matching while it's open.
+- A gate can swing exactly when its two levels match, and they go on matching while it's open.
 - A paddle shuts the open gates of the locks that it joins, and a boat opens her next gate if it's shut. Otherwise a gate only swings by its own key.
 - A move that swings gates leaves the canal just as if you'd swung them by their own keys first, and is refused exactly when one of those steps would be.
-- A boat only moves when it's asked to, one step forward, through an open gate. It's only refused if it has arrived, the gate's levels differ or there's no room.
+- A boat only moves when she's asked to, one step forward, through an open gate. She's only refused if she has arrived, the gate's levels differ or there's no room.
 - A lock never holds more than 21 m of boats, or two that face opposite ways. The summit never holds more boats than it has berths.
 
 **Moves and undo**
-- A key for a gate, a paddle or a boat makes the one move that the rules give, with the gates that swing for it, or is refused. Which key names which move is only tested.
-- A refused move leaves the water, the gates, the boats, the undo history and your best result as they were. The reason that the rules give for it is true, and is never that a gate is open or shut. Putting that into words is only tested.
+- A key for a gate, a paddle or a boat makes the one move that the rules give, with the gates that swing for it, or is refused. A finished puzzle refuses them all.
+- A refused move leaves the water, the gates, the boats, the undo history and your best result as they were. The reason that the rules give for it is true, and is never that a gate is open or shut.
 - Undo restores the game exactly as it was before the last move or restart, gates and history included.
 - Hints, animation and going from page to page leave each puzzle's game and history alone.
 - Your best result is the least water with which you've finished, and an undo or a restart keeps it. Its stars are only tested.
 
 **Dead ends**
-- Undoing as often as the warning says reaches a position that can be finished. That's true of the game as it stands, whatever you've done since the search began. That no fewer undos would do is only tested, and so is showing the number.
-- The game is only taken to be clear of a dead end if there's a route from its position that finishes. That the search is started, and ends in time, is only tested.
+- Undoing as often as the warning says reaches a position that can be finished, even if you played on before the warning came. It's only tested that a warning is never a false alarm, and that fewer undos wouldn't do.
+- If the search for a dead end gives no warning, there's a way to finish. It's only tested that the search starts, and ends in time.
 - A warning leaves your game, your undo history and your best result alone.
-- After the first puzzle, which is coached, a key for a gate, a paddle or a boat never runs the search. A hint doesn't if the answer is already known, as it is right after another hint.
+- In a puzzle with no coaching, a move never runs that search itself. Nor does a hint straight after another hint. It's only tested that coaching stops after the first puzzle.
 
 **Saving**
 - Whatever a save holds, each game that's loaded from it, with every position in its undo history, comes from legal moves from that puzzle's start. Each best result is a finished game that does too.
-- Whatever you've played in a puzzle, the steps that are saved for it give back the same game, undo history and best result, and play goes on from just those. Gathering the twelve into one file with its checksum, and getting that to the disk in time, are only tested.
-- A move that was allowed before boats and paddles swung gates still gives the same position. That a whole save from then opens is only tested.
-- The save is only written after a look that found no file, one that this run remembers as its own, or one that it has then set aside. That it only remembers what it loaded or wrote is only tested.
-- Apart from writing the save, the program never removes or replaces a file.
+- Whatever you've played in a puzzle, the steps that are saved for it give back the same game, undo history and best result, and play goes on from just those. Gathering the twelve into one file, getting it to the disk in time, reading it back and telling a sound file from a damaged one are only tested.
+- If you've set a move's gates by hand, it swings no more of them. So the steps in a save from before boats and paddles swung gates play as they did. Opening a whole save from then is only tested.
+- The program never removes a file, and only replaces one when it saves. It checks what's there before each save, but what that check finds and which file is then written are only tested. So it isn't proved that a damaged save is kept, or that one which this run neither loaded nor wrote is left alone.
 
 ## What's checked as it runs
 Opening a puzzle solves it. The route is then played from the start by the same rules as your moves, with each gate worked by its own key, and the water that it draws becomes the target. If there were no route, or it didn't finish, the puzzle wouldn't open. A hint's route is checked in the same way, and so is the route that a warning's undos lead back to.
