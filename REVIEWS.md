@@ -10,6 +10,7 @@ All of it was typed into the built program.
 - The slowest dead ends that I could find, in puzzle 12, took 1.2 s. A finished game of 100,000 moves loads in 0.4 s.
 - A save that's cut short, empty, a folder, a pipe, a link, in a linked folder, or removed or replaced during play. A save that's itself a link is never written, and the game says "Not saved".
 - Two windows, four signals, a closed terminal, Ctrl-Z, N twice, odd keys, W, and windows from 1 by 1 to 600 by 200.
+- On 2027-01-07, the ticket's keys, the bug and the three questions were all tried again, with the same results. Nothing new came of running puzzle 1's reservoir dry, a dead end of 2,003 undos across a restart and a quit, or an `XDG_STATE_HOME` that's empty, relative or has odd characters.
 
 ### Bugs
 **1. A move just before Ctrl-Z isn't saved for as long as the game is suspended.** It takes fast typing, so it's minor.
