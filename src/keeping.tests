@@ -296,3 +296,58 @@ test "keys don't wait for a disk that has hung, and the player is told" with sce
     window.shows("\r", "Used 480 m³")
   })
 }
+
+const the_words = "canal: your latest play was not saved: it would replace a save that wasn't read"
+
+// The list has to be showing.
+fn Window.quits_unsaved(self) {
+  @process.type_text("q")
+  expect @process.wait_for_exit(2s) == 1 and @process.terminal_output().contains(the_words)
+}
+
+// Returns what the save holds once the latest change has had its second.
+fn backup() -> List<u8> {
+  wait(1s)
+  read_file_bytes(save_path) else panic("there's no save")
+}
+
+test "a backup that's put back after N and Y is left alone" with scenarios {
+  on_machine(() => {
+    var window = Window.new()
+    window.shows("\r1x1q", "★★★ 200 of 200")
+    window.comes_back()
+    kept = backup()
+    window.shows("ny", "Summer: 0 of 12 finished")
+    wait(1s)
+    write_file(save_path, kept)
+    window.shows("{down}\rz", "Not saved")
+    window.shows("q", "in hand")
+    window.quits_unsaved()
+    expect read_file_bytes(save_path) == kept
+
+    window = Window.new()
+    expect window.row("Primrose").ends_with("★★★ 200 of 200")
+    expect not window.screen().contains("in hand")
+  })
+}
+
+test "a backup that this run wrote is left alone, until it's removed" with scenarios {
+  on_machine(() => {
+    var window = Window.new()
+    window.shows("\r1", "moves into the lock")
+    kept = backup()
+    window.shows("x", "Used 200 m³")
+    wait(1s)
+    write_file(save_path, kept)
+    window.shows("1", "Not saved")
+    window.shows("q", "★★★ 200 of 200")
+    if each(true, false) {
+      window.quits_unsaved()
+      expect read_file_bytes(save_path) == kept
+    } else {
+      remove_file(save_path)
+      window.comes_back()
+      window.shows("", "★★★ 200 of 200")
+    }
+  })
+}
