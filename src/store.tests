@@ -96,3 +96,51 @@ test "whichever step of a save fails, the next save succeeds" {
   store.save(save_of(3))
   expect Fs.files[save_path] == save_of(3)
 }
+
+// There are few saves to choose from, so the one that's put back is often one that the run knows.
+type Choice = Size where it < 3
+type Step = Size where it < 8
+type Event = save(Choice) | failing_save(Choice, Step) | put(Choice) | remove | damage
+
+test "whatever happens to the save, the game replaces its own and no other sound one" (
+  is_loaded: Bool,
+  events: [Event; 12],
+) {
+  if is_loaded { leave_save(0) }
+  var store = opened()
+
+  // What the game last wrote. A save that fails may or may not have been written, so the game can't
+  // tell the ones in `in_doubt` from its own.
+  var written: List<u8>? = copy Fs.files.get(save_path), in_doubt = List<List<u8>?>()
+  var has_been_put = false
+  for event in events {
+    before: List<u8>? = copy Fs.files.get(save_path)
+    match event {
+      :put(choice) => (Fs.files[save_path], has_been_put) = (save_of(choice), true)
+      :damage => (Fs.files[save_path], has_been_put) = (copy "rubbish".bytes, false)
+      :remove => {
+        io.remove(save_path)
+        has_been_put = false
+      }
+      :save(choice) | :failing_save(choice, _) => {
+        if event is :failing_save(_, step) { Fs.failing_changes = [Fs.changes_tried + step] }
+        var is_saved = true
+        store.save(save_of(choice)) catch _ { is_saved = false }
+        Fs.failing_changes = []
+
+        after: List<u8>? = copy Fs.files.get(save_path)
+        is_another = has_been_put and before != written
+        if is_another and not in_doubt.has(before) {
+          expect not is_saved and after == before
+        } else if is_saved {
+          expect after == save_of(choice)
+          (written, in_doubt, has_been_put) = (after, [], false)
+        } else {
+          expect event is :failing_save(_, _) or is_another
+          in_doubt.extend([written, save_of(choice)])
+          if is_another or after == save_of(choice) { written = none }
+        }
+      }
+    }
+  }
+}
