@@ -19,6 +19,7 @@ None.
 13. Nothing that was saved is lost unless I ask, and I'm told whenever my play isn't being saved.
 14. A move that swings gates for me leaves the canal just as if I'd swung them by their own keys first.
 15. The targets are 200, 480, 520, 500, 720, 480, 720, 660, 700, 1,320, 900 and 960 m³, and each can be met without pressing a gate's key.
+16. An open game never overwrites a different sound save that it finds in place of its own.
 
 ## Other rules that a player would notice
 - Each puzzle has its own reservoir, with less in it than the one before.
@@ -50,7 +51,8 @@ None.
 - A puzzle whose game is neither finished nor at its start is marked "in hand". The list sums up the best results against the targets of just those puzzles, as in "Summer: 2 of 12 finished, 5 of 36 stars, 920 m³ against 680", with commas in thousands. With none it's "Summer: 0 of 12 finished". All twelve rows and the preview show at 80 by 22.
 - N on the list asks "Forget this summer? Y forgets it, any other key keeps it." Y clears everything, in the save too, and chooses puzzle 1. Any other key only drops the question, except that Ctrl-C, Ctrl-L and Ctrl-Z quit, redraw and suspend as they do everywhere.
 - A save is damaged if it makes no sense, or holds anything that legal moves from the start couldn't give. One file holds all twelve puzzles, so all start afresh. It's kept under a new name, byte for byte, and is never replaced or removed. For that run the list says "A damaged save was set aside."
-- If the folder can't be read or written, play goes on. Every page's title bar says "Not saved" until a save succeeds, and the list's gives the reason. Each change tries again, and so does quitting. A sound save that this run neither loaded nor wrote is never overwritten, even by N.
+- If the folder can't be read or written, play goes on. Every page's title bar says "Not saved" until a save succeeds, and the list's gives the reason. Each change tries again, and so does quitting.
+- A sound save that differs from what the game last wrote is never overwritten, even by N, and even if this run loaded or wrote it earlier. A failed save doesn't block the next, so after one, both what it tried to write and the save before it count as the game's own.
 - A save that couldn't be read at the start is never merged with that run's play. If it can be read later and is sound, it's left alone, and the run goes on saying "Not saved".
 - A save that takes over a second also shows "Not saved", until it ends. Quitting waits up to 30 seconds for the last one.
 - A puzzle from an earlier run opens with "It's just as you left it.", in place of its last message.

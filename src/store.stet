@@ -33,9 +33,10 @@ type Hold { lock: io.Lock, folder: io.Stat? }
 pub type Store {
   folder: Path?,
   hold: Hold? = none,
-  // What the save may hold and still be this run's to replace. After a write that failed, that's
-  // either the old contents or the new.
-  replaceable: List<List<u8>> = [],
+  // What this run last loaded or wrote, which is its to replace.
+  own: List<u8>? = none,
+  // What a write that failed may have left in its place.
+  in_doubt: List<u8>? = none,
   pub readonly has_set_aside: Bool = false,
 }
 
@@ -52,7 +53,7 @@ pub fn Store.new() -> Store {
 pub fn Store.load(edit self) -> Summer fails Trouble {
   contents = @read() else return Summer {}
   loaded = @decode_or_set_aside(contents) else return Summer {}
-  @replaceable = [contents]
+  @own = contents
   loaded
 }
 
@@ -64,19 +65,27 @@ pub fn Store.save(edit self, contents: [u8]) fails Trouble {
   // aside.
   claim before io.save(_, _, _) {
     last Store.read returned none
-      or (last Store.read returned some(seen) and (old @replaceable).has(seen))
+      or (last Store.read returned some(seen) and (old @own == seen or old @in_doubt == seen))
       or set_aside returned _
   }
 
-  found = @read()
-  if found is some(there) and not @replaceable.has(there) {
-    if @decode_or_set_aside(there) is not none { fail Trouble.unread }
+  // From then on, nothing else counts as this run's own save.
+  claim if succeeds {
+    @own is some(kept) and kept == contents and @in_doubt is none
   }
 
-  @replaceable.retain(known => found == known)
-  @replaceable.push(copy contents)
+  if @read() is some(there) {
+    if @own == there or @in_doubt == there {
+      @own = there
+    } else if @decode_or_set_aside(there) is not none {
+      fail Trouble.unread
+    }
+  }
+
+  @in_doubt = copy contents
   folder = @folder()
   on_disk(() => io.save("{folder}/{save_name}", contents))
+  @own = @in_doubt.take()
 }
 
 fn Store.folder(self) -> Path fails Trouble { @folder else fail Trouble.no_home }
