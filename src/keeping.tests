@@ -5,6 +5,7 @@ import server/scenarios {
   HostProcess, becomes_true, power_loss, read_file, read_file_bytes, remove_file, set_disk_fault,
   start_command, wait, write_file,
 }
+import ./app { App }
 import ./main
 
 const down = "\x1b[B"
@@ -349,5 +350,79 @@ test "a backup that this run wrote is left alone, until it's removed" with scena
       window.comes_back()
       window.shows("", "★★★ 200 of 200")
     }
+  })
+}
+
+// The ways to quit, each with the exit code that a shell would report for it.
+table Way | code: Int {
+  q       | 0
+  ctrl_c  | 130
+  term    | 143
+  hang_up | 129
+}
+
+// A puzzle has to be showing. Returns the exit code.
+fn Window.leaves(self, way: Way) -> Int? {
+  match way {
+    :q => @process.type_text("qq")
+    :ctrl_c => @process.type_text("\x03")
+    :term => @process.signal(:term)
+    :hang_up => @process.signal(:hup)
+  }
+
+  @process.wait_for_exit(40s)
+}
+
+fn Window.has_complained(self) -> Bool { @process.terminal_output().contains("canal: ") }
+
+// A puzzle that's been opened, with these keys pressed in it.
+fn app_after(number: Size, typed: Str) -> App {
+  var played = App.new()
+  played.move_selection(number - 1)
+  played.open_selected()
+  for key in typed.chars { played.sitting().press(key) }
+  played
+}
+
+fn window_after_first_puzzle() -> Window {
+  window = Window.new()
+  window.shows("\r1x1", "All through!")
+  wait(1s)
+  window
+}
+
+test "quitting writes a save again that has been removed or damaged" with scenarios {
+  on_machine(() => {
+    window = window_after_first_puzzle()
+    (way, is_damaged) = (each(Way.all), each(false, true))
+    if is_damaged { write_file(save_path, "rubbish") } else { remove_file(save_path) }
+    expect window.leaves(way) == way.code and not window.has_complained()
+    expect read_file("state/canal/damaged-1") == if is_damaged { "rubbish" } else { none }
+    Window.new().shows("", "★★★ 200 of 200")
+  })
+}
+
+test "quitting leaves another sound save alone, and says so if anything was played" with scenarios {
+  on_machine(() => {
+    var window = window_after_first_puzzle()
+    (way, other) = (each(Way.all), app_after(2, "z").summer().encode())
+    write_file(save_path, other)
+    expect window.leaves(way) == 1 and window.process.terminal_output().contains(the_words)
+    expect read_file_bytes(save_path) == other
+
+    window = Window.new()
+    wait(1s)
+    third = app_after(3, "z").summer().encode()
+    write_file(save_path, third)
+    window.quits()
+    expect not window.has_complained() and read_file_bytes(save_path) == third
+  })
+}
+
+test "quitting needs no room on the disk if the save is as the game left it" with scenarios {
+  on_machine(() => {
+    window = window_after_first_puzzle()
+    set_disk_fault(:full, optional: true)
+    expect window.leaves(:q) == 0 and not window.has_complained()
   })
 }
