@@ -426,3 +426,45 @@ test "quitting needs no room on the disk if the save is as the game left it" wit
     expect window.leaves(:q) == 0 and not window.has_complained()
   })
 }
+
+type Mishap = removed | damaged | replaced | disk_fills | disk_clears
+type Event = key(u8) | pause | mishap(Mishap)
+
+fn suffer(mishap: Mishap) {
+  match mishap {
+    :removed => if read_file_bytes(save_path) is not none { remove_file(save_path) }
+    :damaged => write_file(save_path, "rubbish")
+    :replaced => write_file(save_path, app_after(3, "z").summer().encode())
+    :disk_fills => set_disk_fault(:full, optional: true)
+    :disk_clears => set_disk_fault(:ok)
+  }
+}
+
+test "whatever has happened to the save, quitting keeps all that was played or says that it can't" (
+  events: [Event; 6],
+  way: Way,
+) with scenarios {
+  on_machine(() => {
+    window = Window.new()
+    window.shows("{down}\r", "Target 480")
+    var typed = ""
+    for event in events {
+      match event {
+        :key(choice) => {
+          key = "{Char("z1x2as"[choice % 6])}"
+          window.process.type_text(key)
+          typed.add(key)
+        }
+        :pause => wait(200ms)
+        :mishap(mishap) => suffer(mishap)
+      }
+
+      wait(10ms)
+    }
+
+    code = window.leaves(way)
+    is_kept = read_file_bytes(save_path) == app_after(2, typed).summer().encode()
+    expect code == if is_kept { way.code } else { 1 }
+    expect window.process.terminal_output().contains("your latest play was not saved") != is_kept
+  })
+}
