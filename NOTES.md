@@ -20,6 +20,7 @@ None.
 14. A move that swings gates for me leaves the canal just as if I'd swung them by their own keys first.
 15. The targets are 200, 480, 520, 500, 720, 480, 720, 660, 700, 1,320, 900 and 960 m³, and each can be met without pressing a gate's key.
 16. An open game never overwrites a different sound save that it finds in place of its own.
+17. If I've played, and quitting doesn't say that my play wasn't saved, the next start has all that I was shown.
 
 ## Other rules that a player would notice
 - Each puzzle has its own reservoir, with less in it than the one before.
@@ -56,6 +57,6 @@ None.
 - A save that couldn't be read at the start is never merged with that run's play. If it can be read later and is sound, it's left alone, and the run goes on saying "Not saved".
 - A save that takes over a second also shows "Not saved", until it ends. Quitting waits up to 30 seconds for the last one.
 - A puzzle from an earlier run opens with "It's just as you left it.", in place of its last message.
-- Quitting in any of those four ways with changes unsaved says so on standard error, and exits with 1.
+- Quitting in any of those four ways checks the save as a change does, unless the run changed nothing. A missing one is written again, a damaged one is set aside first, and a different sound one is left alone. If the save then lacks any play, quitting says so on standard error, and exits with 1. Opening another puzzle counts as a change.
 - A second copy on the same folder leaves the screen and the save alone, prints "canal: this summer is already open in another window" on standard error, and exits with 1. A copy that was killed blocks nothing.
 - Tests never touch a player's own save.

@@ -5,7 +5,7 @@ import tasks
 import ./store { Store, Trouble }
 import ./summer { Summer }
 
-pub shared port Saver = Tray { offer, status, next_job, report, end_job, is_idle, retry, is_saved }
+pub shared port Saver = Tray { offer, status, next_job, report, end_job, is_idle, check, is_saved }
 
 // What the player has to be told about the save. `trouble` is none while saves succeed.
 pub data Status { trouble: Trouble? = none, has_set_aside: Bool = false }
@@ -44,13 +44,17 @@ const last_save_time = 30s
 fn Tray.offer(edit self, take current: Summer) {
   if current == @latest { return }
   @latest = current
-  @changes += 1
-  @retry()
+  @count_change()
 }
 
-// Asks for a save, if there are changes that haven't been saved.
-fn Tray.retry(edit self) {
-  if @is_saved() { return }
+// The save may have been removed or replaced since it was made. So if there's any play to lose, it
+// counts as unsaved until the disk has been looked at again.
+fn Tray.check(edit self) {
+  if @changes > 0 { @count_change() }
+}
+
+fn Tray.count_change(edit self) {
+  @changes += 1
   @is_due = true
   tray_changed.wake_all()
 }
@@ -77,7 +81,7 @@ fn Tray.end_job(edit self, changes: Size, status: Status) {
   tray_changed.wake_all()
 }
 
-// Saves each change for as long as `play` runs, and then whatever is still unsaved.
+// Saves each change for as long as `play` runs, and then makes sure that the save has them all.
 pub fn keep_saving<R>(edit opened: Store, play: fn() -> R) -> R {
   tasks.cancel_when_with(
     edit opened,
@@ -98,7 +102,7 @@ pub fn keep_saving<R>(edit opened: Store, play: fn() -> R) -> R {
 
 fn try_to_save(edit folder: Store, current: Summer) -> Trouble? {
   contents = cores.compute(() => current.encode()) else return :no_answer
-  folder.save(contents) catch trouble { return trouble }
+  folder.keep(contents) catch trouble { return trouble }
   none
 }
 
@@ -112,8 +116,7 @@ fn report_if_late() {
 // Closing a terminal can send several signals, and none of them may cut the last save short.
 fn finish() {
   sockets.ignore_signals([:int, :term, :hup], () => tasks.limit_waits(last_save_time, () => {
-    _ = tray_changed.wait_until(() => Saver.is_idle())
-    Saver.retry()
+    Saver.check()
     _ = tray_changed.wait_until(() => Saver.is_idle())
   }))
 }

@@ -37,6 +37,7 @@ pub type Store {
   own: List<u8>? = none,
   // What a write that failed may have left in its place.
   in_doubt: List<u8>? = none,
+  has_written: Bool = false,
   pub readonly has_set_aside: Bool = false,
 }
 
@@ -55,6 +56,18 @@ pub fn Store.load(edit self) -> Summer fails Trouble {
   loaded = @decode_or_set_aside(contents) else return Summer {}
   @own = contents
   loaded
+}
+
+// Saves, unless the disk still has just this from the last save. So a check needs no free room.
+pub fn Store.keep(edit self, contents: [u8]) fails Trouble {
+  // It only succeeds if it has just found these contents, or written them.
+  claim if succeeds {
+    (last Store.read returned some(seen) and seen == contents) or Store.save returned _
+  }
+
+  is_written = @has_written and @in_doubt is none and @own is some(kept) and kept == contents
+  if is_written and @read() is some(there) and there == contents { return }
+  @save(contents)
 }
 
 pub fn Store.save(edit self, contents: [u8]) fails Trouble {
@@ -86,6 +99,7 @@ pub fn Store.save(edit self, contents: [u8]) fails Trouble {
   folder = @folder()
   on_disk(() => io.save("{folder}/{save_name}", contents))
   @own = @in_doubt.take()
+  @has_written = true
 }
 
 fn Store.folder(self) -> Path fails Trouble { @folder else fail Trouble.no_home }
