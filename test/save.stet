@@ -5,6 +5,7 @@ import io
 import net
 import settings
 import tasks
+import unix
 import extra/tui
 import /src/app { App }
 import /src/keys
@@ -14,10 +15,14 @@ import ./typing
 
 const up = "\x1b[A"
 const down = "\x1b[B"
+const leaves_the_screen = "\x1b[?1049l"
+
+// In the last puzzle, most of these hints take a search of their own.
+const moves_with_hints = "hsh3hshghshchshghshvhshghsh3hshfhshbhsh"
 
 type Window { child: exec.Child, terminal: net.ConnId, screen: tui.Pane }
 
-fn Window.new(state_home: Setting) -> Window {
+fn Window.new(state_home: Setting, cpus: List<Int>? = none) -> Window {
   program = settings.program("PROGRAM") else panic("PROGRAM isn't set")
   options = exec.Start {
     input: :terminal,
@@ -25,6 +30,7 @@ fn Window.new(state_home: Setting) -> Window {
     error: :terminal,
     rows: 22,
     columns: 80,
+    cpus,
     input_permit: exec.any_input(),
     settings: [exec.EnvVar { name: "XDG_STATE_HOME", value: state_home }],
   }
@@ -38,8 +44,10 @@ fn Window.shows(edit self, typed: Str, text: Str) {
   typing.answers(@terminal, edit @screen, typed, text, 2s)
 }
 
-fn at_list(state_home: Setting) -> Window {
-  var window = Window.new(state_home)
+fn Window.has(self, text: Str) -> Bool { @screen.frame(0).text().contains(text) }
+
+fn at_list(state_home: Setting, cpus: List<Int>? = none) -> Window {
+  var window = Window.new(state_home, cpus)
   window.shows("", "Q quit")
   window
 }
@@ -61,7 +69,7 @@ fn closes_the_terminal() {
 
   window = at_list("closed")
   window.shows("", "> 12")
-  if window.screen.frame(0).text().contains("in hand") { panic("a restarted puzzle is in hand") }
+  if window.has("in hand") { panic("a restarted puzzle is in hand") }
   window.shows("\ru", "No way to finish: undo 5 times.")
   window.shows("uuuuur", "This is the start already.")
   window.shows("u", "There's nothing to undo.")
@@ -130,9 +138,87 @@ fn loads_a_long_summer() {
   window.shows("\r", "undo 99800 times.")
 }
 
+// Types the keys, and then follows the screen for this long. The disk is a healthy one.
+fn Window.types(edit self, typed: Str, time: Duration) {
+  @terminal.add(typed.bytes)
+  tasks.limit_waits(time, () => {
+    while (@terminal.next() catch _ { none }) is some(output) {
+      _ = @screen.push(output)
+      if @has("Not saved") { panic("it says that play isn't saved") }
+    }
+  })
+}
+
+fn at_last_puzzle(state_home: Setting, cpus: List<Int>? = none) -> Window {
+  var window = at_list(state_home, cpus)
+  typing.answers(window.terminal, edit window.screen, "{up}\r", "Target 960", 10s)
+  window.types("", 1s)
+  window
+}
+
+// How many undos the save has for the last puzzle.
+fn saved_steps(folder: Str) -> Size {
+  loaded = summer.decode(io.read("./{folder}/canal/summer")) else panic("the save is damaged")
+  loaded.puzzles[11]?.game.steps().size else 0
+}
+
+fn is_killed_behind_hints() {
+  var window = at_last_puzzle("killed")
+  for key in "shghsh3hshgh".chars { window.types("{key}", 100ms) }
+  moves_shown = if window.has("/G/") { 2 } else { 1 }
+  for key in "chshghvh".chars { window.types("{key}", 100ms) }
+  window.types("", 200ms)
+  _ = exec.stop(window.child, :kill, 1s)
+  if saved_steps("killed") < moves_shown { panic("a move that was shown a second ago is lost") }
+}
+
+fn waits_for_its_hints() {
+  var window = at_last_puzzle("patient")
+  for key in "shghsh3hshghchshghvh".chars { window.types("{key}", 100ms) }
+  window.types("8", 0s)
+  while not window.has("no boat 8") { window.types("", 100ms) }
+  window.types("qq", 0s)
+  window.exits_with(0)
+  if saved_steps("patient") != 10 { panic("it didn't keep just the ten moves") }
+}
+
+// Sends SIGTERM, and expects it to end the program within two seconds, with nothing printed.
+fn Window.is_terminated(edit self) {
+  _ = Exec.signal(@child, :term, false)
+  sent_at = Clock.monotonic()
+  var output = List<u8>()
+  while tasks.limit_waits(10s, () => @terminal.next()) is some(more) { output.extend(more) }
+  if exec.wait_for_end(@child) is not :killed(15) { panic("it didn't end by the signal") }
+  if Clock.monotonic() - sent_at > 2s { panic("it was slow to end") }
+  if not output.ends_with(leaves_the_screen) { panic("it printed something") }
+}
+
+fn stops_with_hints_waiting(is_closed: Bool) {
+  // Another copy's hints keep the one core busy.
+  core: List<Int> = [Process.cpus()[0]]
+  folder: Setting = if is_closed { "hung_up" } else { "terminated" }
+  var window = at_last_puzzle(folder, core), busy = at_last_puzzle("busy", core)
+  busy.types(moves_with_hints, 0s)
+
+  window.shows("s", "Gate S swings open.")
+  window.shows("g", "Gate G swings open.")
+  window.types(moves_with_hints, 300ms)
+  if is_closed {
+    _ = Net.close(window.terminal)
+    if exec.wait_for_end(window.child) is not :killed(1) { panic("it didn't end by the hangup") }
+  } else {
+    window.is_terminated()
+  }
+
+  if saved_steps(folder) < 2 { panic("a move that was shown is lost") }
+}
+
 fn main() {
   closes_the_terminal()
   opens_two_windows()
   has_nowhere_to_save()
   loads_a_long_summer()
+  is_killed_behind_hints()
+  waits_for_its_hints()
+  for is_closed in [false, true] { stops_with_hints_waiting(is_closed) }
 }
