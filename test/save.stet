@@ -149,7 +149,9 @@ fn Window.types(edit self, typed: Str, time: Duration) {
   })
 }
 
+// Starts with no save.
 fn at_last_puzzle(state_home: Setting, cpus: List<Int>? = none) -> Window {
+  io.remove_tree("{state_home}")
   var window = at_list(state_home, cpus)
   typing.answers(window.terminal, edit window.screen, "{up}\r", "Target 960", 10s)
   window.types("", 1s)
@@ -213,6 +215,33 @@ fn stops_with_hints_waiting(is_closed: Bool) {
   if saved_steps(folder) < 2 { panic("a move that was shown is lost") }
 }
 
+// Each kind of key that takes time, with enough of them to take several seconds or fill a read.
+const slow_keys: List<Text> = [
+  moves_with_hints,
+  "jkz4hrgjkz4hrgkjz4hrgjz4h",  // hints in the dead ends that take longest to measure
+  "wm?mguru".repeat(120),
+  "qny{up}\r".repeat(20),  // The puzzle is solved each time that it's opened.
+]
+
+// Types a move with these keys behind it, so that its save has to share the time with them.
+fn Window.moves_ahead_of(edit self, typed: Str) { @terminal.add("s{typed}".bytes) }
+
+fn keeps_up_with(typed: Str) {
+  var window = at_last_puzzle("ahead")
+  before = io.read("ahead/canal/summer")
+  window.moves_ahead_of(typed)
+  window.types("", 1s)
+  if io.read("ahead/canal/summer") == before { panic("nothing was saved in a second") }
+  window.is_terminated()
+
+  // N and Y would forget the move, and so leave no play to be told about.
+  if typed.contains("ny") { return }
+  window = at_last_puzzle("ahead")
+  io.save("ahead/canal/summer", Summer {}.encode())
+  window.moves_ahead_of(typed)
+  typing.answers(window.terminal, edit window.screen, "", "Not saved", 1s)
+}
+
 fn main() {
   closes_the_terminal()
   opens_two_windows()
@@ -221,4 +250,5 @@ fn main() {
   is_killed_behind_hints()
   waits_for_its_hints()
   for is_closed in [false, true] { stops_with_hints_waiting(is_closed) }
+  for typed in slow_keys { keeps_up_with(typed) }
 }

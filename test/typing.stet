@@ -5,8 +5,13 @@ import extra/tui
 
 // Plays the program's output on `screen`, which is a terminal emulator, until that shows `text`.
 pub fn wait_for(terminal: net.Conn, edit screen: tui.Pane, text: Str) {
+  // The clouds never stop, so the limit has to be on the whole wait.
+  give_up_at = Clock.monotonic() + 20s
   while not screen.frame(0).text().contains(text) {
-    output = tasks.limit_waits(10s, () => terminal.next()) catch _ { none }
+    output = tasks.limit_waits(give_up_at - Clock.monotonic(), () => terminal.next()) catch _ {
+      none
+    }
+
     _ = screen.push(output else panic("it didn't show {text}, but {screen.frame(0).text()}"))
   }
 }
