@@ -21,6 +21,7 @@ None.
 15. The targets are 200, 480, 520, 500, 720, 480, 720, 660, 700, 1,320, 900 and 960 m³, and each can be met without pressing a gate's key.
 16. An open game never overwrites a different sound save that it finds in place of its own.
 17. If I've played, and quitting doesn't say that my play wasn't saved, the next start has all that I was shown.
+18. A move that I've seen is saved within a second, or I'm told that it isn't, whatever I type next.
 
 ## Other rules that a player would notice
 - Each puzzle has its own reservoir, with less in it than the one before.
@@ -43,11 +44,12 @@ None.
 - A finished puzzle takes no more moves until it's undone or restarted. A restart can be undone.
 - Every puzzle is open from the start, and is kept as it was left. Watching the target met doesn't change it or earn stars.
 - In a window of fewer than 33 rows, the list shows a sketch of the chosen canal: its gates, its water and levels and the reservoir's figure, without boats, side ponds or keys.
+- Keys that are typed after H wait for its hint, unless the title bar has to say "Not saved". The message is then "Working out a hint." until the hint is ready, and a later key's message replaces it.
 - The first puzzle gives a hint after every move.
 
 ## Keeping the summer
 - Each puzzle's game, whole undo history and best result are saved, and so is which puzzle was last opened. The program starts on the list with that one chosen. Moving up and down the list isn't a change.
-- Each change is saved within a second, and everything is saved on Q, Ctrl-C, SIGTERM or closing the terminal. A kill loses that last second at most. No key waits for the disk.
+- Each change is saved within a second, however many keys are waiting, and everything is saved on Q, Ctrl-C, SIGTERM or closing the terminal. Those last two drop any keys that are still waiting. A kill loses that last second at most. No key waits for the disk.
 - With all twelve puzzles played and 100,000 moves of history, the list shows within two seconds.
 - A puzzle whose game is neither finished nor at its start is marked "in hand". The list sums up the best results against the targets of just those puzzles, as in "Summer: 2 of 12 finished, 5 of 36 stars, 920 m³ against 680", with commas in thousands. With none it's "Summer: 0 of 12 finished". All twelve rows and the preview show at 80 by 22.
 - N on the list asks "Forget this summer? Y forgets it, any other key keeps it." Y clears everything, in the save too, and chooses puzzle 1. Any other key only drops the question, except that Ctrl-C, Ctrl-L and Ctrl-Z quit, redraw and suspend as they do everywhere.

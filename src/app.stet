@@ -9,8 +9,9 @@ import ./summer { Progress, Summer }
 import ./words
 
 // A finished puzzle shows its result in place of the last move, unless that move swung a gate. Its
-// notice is then a `parting`, and both are shown.
-pub type Tone = welcome | plain | parting | hint | refusal
+// notice is then a `parting`, and both are shown. `pondering` stands in for a hint that isn't
+// ready.
+pub type Tone = welcome | plain | parting | pondering | hint | refusal
 
 // What the player was last told.
 pub data Notice { tone: Tone, text: Text }
@@ -204,6 +205,13 @@ pub fn Sitting.hint(edit self) {
   claim if old @outlook is not none { Outlook.of never called }
 
   @say(:hint, @hint_text())
+}
+
+// Gives a hint if that takes no search, and otherwise says that one is coming.
+pub fn Sitting.hint_when_ready(edit self) {
+  claim Outlook.of never called
+
+  if @outlook is none { @say(:pondering, "Working out a hint.") } else { @hint() }
 }
 
 fn Sitting.coach(edit self) { @notice.text.add(@coaching()) }

@@ -100,6 +100,13 @@ pub fn keep_saving<R>(edit opened: Store, play: fn() -> R) -> R {
   )
 }
 
+// Runs `work`, and cancels its waits as soon as the player has to be told that play isn't saved.
+pub fn until_trouble<R>(work: fn() -> R) -> R {
+  tasks.cancel_when(work, () => {
+    _ = status_changed.wait_until(() => Saver.status().trouble is not none)
+  })
+}
+
 fn try_to_save(edit folder: Store, current: Summer) -> Trouble? {
   contents = cores.compute(() => current.encode()) else return :no_answer
   folder.keep(contents) catch trouble { return trouble }

@@ -1,4 +1,6 @@
 // What the screen shows, and what each key does.
+import cores
+import tasks
 import extra/term_ui as ui
 import extra/tui { Style }
 import ./account { Account }
@@ -8,6 +10,7 @@ import ./game { Game }
 import ./layout
 import ./lookout { Lookout }
 import ./motion
+import ./outlook { Survey }
 import ./puzzles
 import ./rules { Position }
 import ./saver { Saver }
@@ -32,7 +35,8 @@ const bar = Style { color: :numbered(231), background: :numbered(24), bold: true
 const alarm = Style { color: :numbered(231), background: :numbered(124), bold: true }
 const muted = Style { dim: true }
 
-// This runs again after every key or timer, so change the state only inside a handler.
+// This runs again after every key or timer, so change the state only inside a handler. Saving and
+// signals share its thread, so leave any long search to another.
 pub fn show(edit app: App) {
   ui.with_size((columns, rows) => {
     if columns < layout.min_columns or rows < min_rows {
@@ -53,6 +57,9 @@ pub fn show(edit app: App) {
 
   // This needs no handler, since it does nothing unless a handler has changed the summer.
   Saver.offer(app.summer())
+
+  // However many keys are waiting, the saver gets its turn, and a signal drops the rest.
+  if not tasks.yield_now() { ui.quit() }
 }
 
 fn is_letter_pressed(letter: Char) -> Bool {
@@ -106,9 +113,20 @@ fn list_page(edit app: App) {
 
   if ui.is_pressed(:up) { app.move_selection(-1) }
   if ui.is_pressed(:down) { app.move_selection(1) }
-  if ui.is_pressed(:enter) { app.open_selected() }
+  if ui.is_pressed(:enter) { open_puzzle(edit app, is_next: false) }
   if is_letter_pressed('n') { app.ask_to_forget() }
   if is_letter_pressed('q') { ui.quit() }
+}
+
+// Opening a puzzle solves it.
+fn open_puzzle(edit app: App, is_next: Bool) {
+  opened = cores.compute(() => {
+    var next = copy app
+    if is_next { next.open_next() } else { next.open_selected() }
+    next
+  })
+
+  app = opened else return
 }
 
 fn question_page(edit app: App) {
@@ -193,12 +211,15 @@ fn puzzle_page(edit app: App, rows: Size) {
   animate(edit app.sitting())
   look_ahead(edit app.sitting())
   if is_letter_pressed('u') or is_backspace_pressed() { app.sitting().undo() }
-  if is_letter_pressed('h') { app.sitting().hint() }
+  if is_letter_pressed('h') { give_hint(edit app.sitting()) }
   if ui.is_pressed(:char('?')) { app.show_help() }
   if is_letter_pressed('w') { app.show_demonstration() }
   if is_letter_pressed('r') { app.sitting().restart() }
   if is_letter_pressed('q') or ui.is_pressed(:escape) { app.show_list() }
-  if app.sitting().game.now.is_solved() and ui.is_pressed(:enter) { app.open_next() }
+  if app.sitting().game.now.is_solved() and ui.is_pressed(:enter) {
+    open_puzzle(edit app, is_next: true)
+  }
+
   ui.on_event(event => {
     if event is :key(:char(key), :plain) {
       app.sitting().press(key)
@@ -239,9 +260,21 @@ fn animate(edit sitting: Sitting) {
   if sitting.motion is not none and ui.every("frame", motion.frame_time) { sitting.next_frame() }
 }
 
+// Later keys wait for the hint, and so does the screen. But "Not saved" can't wait, so the search
+// is then left to the lookout.
+fn give_hint(edit sitting: Sitting) {
+  if sitting.outlook is none {
+    found = saver.until_trouble(() => cores.compute(() => Survey.of(sitting.game)))
+    if found is some(survey) { sitting.learn(survey) }
+  }
+
+  sitting.hint_when_ready()
+}
+
 fn look_ahead(edit sitting: Sitting) {
   if sitting.outlook is none and ui.every("lookout", lookout_time) {
     if Lookout.ask(sitting.game) is some(survey) { sitting.learn(survey) }
+    if sitting.notice.tone is :pondering { sitting.hint_when_ready() }
   }
 }
 

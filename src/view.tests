@@ -819,3 +819,16 @@ test "the coach, a hint and W still work each gate by its own key" {
   _ = player.types("w")
   expect player.waits(55).contains("Key A. Gate A swings open.")
 }
+
+test "while play isn't being saved, a hint comes from the lookout, unless another key is first" {
+  var player = Player.new(3)
+  Saver.report(Status { trouble: :disk(:full) })
+  screen = player.types("sh")
+  expect screen.contains("Not saved") and screen.contains("Working out a hint.")
+  (typed, message) = each(
+    ("", "Press 3 to move Mabel on."),
+    ("?m", "Press 3 to move Mabel on."),
+    ("8", "This canal has no boat 8."),
+  )
+  expect player.pauses_after(typed).contains(message)
+}
