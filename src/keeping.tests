@@ -7,6 +7,7 @@ import server/scenarios {
 }
 import ./app { App }
 import ./main
+import ./summer
 
 const down = "\x1b[B"
 const save_path = "state/canal/summer"
@@ -520,4 +521,63 @@ test "Ctrl-Z suspends in a second if the disk has hung, and says what isn't save
     window.comes_back()
     window.shows("\r", "Used 240 m³")
   })
+}
+
+// What happens in a tenth of a second, on a disk that only answers now and then.
+type Beat = rest | move | disk_answers | suspend
+
+// How many undos the save has for the second puzzle.
+fn saved_moves() -> Size {
+  loaded = summer.decode(read_file_bytes(save_path) else []) else panic("the save is damaged")
+  loaded.puzzles[1]?.game.steps().size else 0
+}
+
+fn plays_on_a_slow_disk(beats: [Beat]) {
+  window = Window.new()
+  window.shows("{down}\r", "Target 480")
+  wait(1s)
+  set_disk_fault(:stalled("state/canal"), optional: true)
+
+  var moved_at = List<MonotonicTime>()
+  for beat in beats + List.filled(11, Beat.rest) {
+    match beat {
+      :rest => {}
+      :move => {
+        window.process.type_text("s")
+        moved_at.push(Clock.monotonic())
+      }
+      :disk_answers => {
+        set_disk_fault(:ok)
+        wait(2ms)
+        set_disk_fault(:stalled("state/canal"), optional: true)
+      }
+      :suspend => {
+        warnings = window.process.terminal_output().count("not saved yet")
+        window.suspends()
+        expect saved_moves() == moved_at.size
+          or window.process.terminal_output().count("not saved yet") > warnings
+      }
+    }
+
+    wait(100ms)
+
+    // Drawing the notice may take a frame.
+    now = Clock.monotonic()
+    overdue = moved_at.count(time => now - time > 1s + 50ms)
+    expect saved_moves() >= overdue or window.screen().contains("Not saved")
+  }
+
+  set_disk_fault(:ok)
+}
+
+test "each move is saved in a second, and before the game is suspended, or the player is told" (
+  beats: [Beat; 8],
+) with scenarios {
+  set_time_limit(120s)
+  on_machine(() => plays_on_a_slow_disk(beats))
+}
+
+test "a move's second includes its wait for the save before it" with scenarios {
+  beats: List<Beat> = [:move, :move, :rest, :rest, :rest, :rest, :rest, :rest, :disk_answers]
+  on_machine(() => plays_on_a_slow_disk(beats))
 }
