@@ -49,7 +49,8 @@ None.
 
 ## Keeping the summer
 - Each puzzle's game, whole undo history and best result are saved, and so is which puzzle was last opened. The program starts on the list with that one chosen. Moving up and down the list isn't a change.
-- Each change is saved within a second, however many keys are waiting, and everything is saved on Q, Ctrl-C, SIGTERM or closing the terminal. Those last two drop any keys that are still waiting. A kill loses that last second at most. No key waits for the disk.
+- Each change is saved within a second, however many keys are waiting, and everything is saved on Q, Ctrl-C, SIGTERM or closing the terminal. Those last two drop any keys that are still waiting. A kill loses that last second at most.
+- Ctrl-Z checks and saves first, as quitting does. It waits up to a second for that, and then suspends anyway. If any play is still unsaved, it prints "canal: your latest play is not saved yet: " and the reason on standard error. No other key waits for the disk.
 - With all twelve puzzles played and 100,000 moves of history, the list shows within two seconds.
 - A puzzle whose game is neither finished nor at its start is marked "in hand". The list sums up the best results against the targets of just those puzzles, as in "Summer: 2 of 12 finished, 5 of 36 stars, 920 m³ against 680", with commas in thousands. With none it's "Summer: 0 of 12 finished". All twelve rows and the preview show at 80 by 22.
 - N on the list asks "Forget this summer? Y forgets it, any other key keeps it." Y clears everything, in the save too, and chooses puzzle 1. Any other key only drops the question, except that Ctrl-C, Ctrl-L and Ctrl-Z quit, redraw and suspend as they do everywhere.

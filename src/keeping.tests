@@ -471,7 +471,7 @@ test "whatever has happened to the save, quitting keeps all that was played or s
 }
 
 // Presses Ctrl-Z, and returns as the game gives the terminal up. The simulated machine then resumes
-// it at once, so this is the time to look at what a kill would leave.
+// it by itself, so this is the time to look at what a kill would leave.
 fn Window.suspends(self) {
   leaves_the_screen = "\x1b[?1049l"
   before = @process.terminal_output().count(leaves_the_screen)
@@ -556,6 +556,7 @@ fn plays_on_a_slow_disk(beats: [Beat]) {
         window.suspends()
         expect saved_moves() == moved_at.size
           or window.process.terminal_output().count("not saved yet") > warnings
+        window.shows("", "Target 480")
       }
     }
 

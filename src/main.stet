@@ -69,8 +69,7 @@ pub fn main() -> u8 {
   var app = App.resume(loaded)
   with Saver = Tray.new(app.summer(), Status { trouble, has_set_aside: folder.has_set_aside }) {
     (code, received) = saver.keep_saving(edit folder, () => play(edit app))
-    if not Saver.is_saved() {
-      reason = (Saver.status().trouble else Trouble.no_answer).reason()
+    if saver.why_unsaved() is some(reason) {
       return io.report(1, "canal: your latest play was not saved: {system.unquoted_line(reason)}")
     }
 

@@ -1,6 +1,7 @@
 // Saves the summer in the background, so that no key has to wait for the disk.
 import cores
 import sockets
+import system
 import tasks
 import ./store { Store, Trouble }
 import ./summer { Summer }
@@ -36,6 +37,9 @@ const rest_time = 100ms
 
 // A save that takes longer than this is late, and the player is told.
 const save_time = 1s
+
+// How long Ctrl-Z waits for the save, so that it still suspends within a second.
+const suspend_time = 900ms
 
 // How long quitting waits for a disk that isn't answering.
 const last_save_time = 30s
@@ -121,9 +125,22 @@ fn report_if_late() {
 }
 
 // Closing a terminal can send several signals, and none of them may cut the last save short.
-fn finish() {
-  sockets.ignore_signals([:int, :term, :hup], () => tasks.limit_waits(last_save_time, () => {
-    Saver.check()
-    _ = tray_changed.wait_until(() => Saver.is_idle())
-  }))
+fn finish() { sockets.ignore_signals([:int, :term, :hup], () => catch_up(last_save_time)) }
+
+// Nothing is saved while the game is suspended, and its title bar is out of sight.
+pub fn prepare_to_suspend() {
+  catch_up(suspend_time)
+  if not tasks.is_canceled() and why_unsaved() is some(reason) {
+    Log.line("canal: your latest play is not saved yet: {system.unquoted_line(reason)}")
+  }
+}
+
+fn catch_up(limit: Duration) {
+  Saver.check()
+  _ = tray_changed.wait_until(limit, () => Saver.is_idle())
+}
+
+// Returns none if the save has every change.
+pub fn why_unsaved() -> Text? {
+  if Saver.is_saved() { none } else { (Saver.status().trouble else Trouble.no_answer).reason() }
 }

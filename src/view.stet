@@ -55,6 +55,12 @@ pub fn show(edit app: App) {
     }
   })
 
+  // The library goes on to suspend the game, unless a signal has come in the meantime.
+  ui.on_event(event => {
+    if event is :key(:char('z'), :ctrl) { saver.prepare_to_suspend() }
+    tasks.is_canceled()
+  })
+
   // This needs no handler, since it does nothing unless a handler has changed the summer.
   Saver.offer(app.summer())
 
