@@ -58,7 +58,7 @@ None.
 - If the folder can't be read or written, play goes on. Every page's title bar says "Not saved" until a save succeeds, and the list's gives the reason. Each change tries again, and so does quitting.
 - A sound save that differs from what the game last wrote is never overwritten, even by N, and even if this run loaded or wrote it earlier. A failed save doesn't block the next, so after one, both what it tried to write and the save before it count as the game's own.
 - A save that couldn't be read at the start is never merged with that run's play. If it can be read later and is sound, it's left alone, and the run goes on saying "Not saved".
-- A save that takes over a second also shows "Not saved", until it ends. Quitting waits up to 30 seconds for the last one.
+- A change that has waited a second for its save also shows "Not saved", until that ends. Quitting waits up to 30 seconds for the last one.
 - A puzzle from an earlier run opens with "It's just as you left it.", in place of its last message.
 - Quitting in any of those four ways checks the save as a change does, unless the run changed nothing. A missing one is written again, a damaged one is set aside first, and a different sound one is left alone. If the save then lacks any play, quitting says so on standard error, and exits with 1. Opening another puzzle counts as a change.
 - A second copy on the same folder leaves the screen and the save alone, prints "canal: this summer is already open in another window" on standard error, and exits with 1. A copy that was killed blocks nothing.

@@ -6,7 +6,17 @@ import tasks
 import ./store { Store, Trouble }
 import ./summer { Summer }
 
-pub shared port Saver = Tray { offer, status, next_job, report, end_job, is_idle, check, is_saved }
+pub shared port Saver = Tray {
+  offer,
+  status,
+  due_since,
+  next_job,
+  report,
+  end_job,
+  is_idle,
+  check,
+  is_saved,
+}
 
 // What the player has to be told about the save. `trouble` is none while saves succeed.
 pub data Status { trouble: Trouble? = none, has_set_aside: Bool = false }
@@ -18,15 +28,16 @@ pub type Tray {
   // How many changes there have been, and how many of them the save has.
   changes: Size = 0,
   saved_changes: Size = 0,
-  // A save is due from the start, to find out whether the folder can be written.
-  is_due: Bool = true,
+  // When the next save was first asked for, or none if none is due.
+  due_since: MonotonicTime?,
   is_saving: Bool = false,
 }
 
 type Job { summer: Summer, changes: Size }
 
+// A save is due from the start, to find out whether the folder can be written.
 pub fn Tray.new(take loaded: Summer, status: Status = Status {}) -> Tray {
-  Tray { latest: loaded, status }
+  Tray { latest: loaded, status, due_since: Clock.monotonic() }
 }
 
 const tray_changed = tasks.Notify.new()
@@ -35,7 +46,7 @@ pub const status_changed = tasks.Notify.new()
 // While a key is held down, this keeps the saves to ten a second.
 const rest_time = 100ms
 
-// A save that takes longer than this is late, and the player is told.
+// A change that takes longer than this to save is late, and the player is told.
 const save_time = 1s
 
 // How long Ctrl-Z waits for the save, so that it still suspends within a second.
@@ -59,17 +70,17 @@ fn Tray.check(edit self) {
 
 fn Tray.count_change(edit self) {
   @changes += 1
-  @is_due = true
+  if @due_since is none { @due_since = Clock.monotonic() }
   tray_changed.wake_all()
 }
 
 fn Tray.status(self) -> Status { @status }
-fn Tray.is_idle(self) -> Bool { not @is_due and not @is_saving }
+fn Tray.due_since(self) -> MonotonicTime? { @due_since }
+fn Tray.is_idle(self) -> Bool { @due_since is none and not @is_saving }
 fn Tray.is_saved(self) -> Bool { @saved_changes == @changes }
 
-fn Tray.next_job(edit self) -> Job? {
-  if not @is_due { return none }
-  (@is_due, @is_saving) = (false, true)
+fn Tray.next_job(edit self) -> Job {
+  (@due_since, @is_saving) = (none, true)
   Job { summer: @latest, changes: @changes }
 }
 
@@ -95,10 +106,18 @@ pub fn keep_saving<R>(edit opened: Store, play: fn() -> R) -> R {
       result
     },
     (edit lent) => {
-      while tray_changed.wait_for_item(() => Saver.next_job()) is :ok(job) {
-        trouble = tasks.cancel_when(() => try_to_save(edit lent, job.summer), report_if_late)
-        Saver.end_job(job.changes, Status { trouble, has_set_aside: lent.has_set_aside })
-        _ = tasks.sleep(rest_time)
+      var rested_at = Clock.monotonic()
+      while tray_changed.wait_for_item(() => Saver.due_since()) is :ok(since) {
+        (changes, trouble) = tasks.cancel_when(
+          () => {
+            _ = sleep_until(rested_at)
+            job = Saver.next_job()
+            (job.changes, try_to_save(edit lent, job.summer))
+          },
+          () => report_if_late(since),
+        )
+        Saver.end_job(changes, Status { trouble, has_set_aside: lent.has_set_aside })
+        rested_at = Clock.monotonic() + rest_time
       }
     },
   )
@@ -118,14 +137,19 @@ fn try_to_save(edit folder: Store, current: Summer) -> Trouble? {
 }
 
 // This only returns once it's canceled, since returning would cancel the save.
-fn report_if_late() {
-  if tasks.sleep(save_time) is not :woke { return }
+fn report_if_late(due_since: MonotonicTime) {
+  if not sleep_until(due_since + save_time) { return }
   Saver.report(Status { ..Saver.status(), trouble: :no_answer })
   _ = tasks.sleep(forever)
 }
 
+// Returns false if it's canceled.
+fn sleep_until(time: MonotonicTime) -> Bool { tasks.sleep(time - Clock.monotonic()) is :woke }
+
 // Closing a terminal can send several signals, and none of them may cut the last save short.
-fn finish() { sockets.ignore_signals([:int, :term, :hup], () => catch_up(last_save_time)) }
+fn finish() {
+  sockets.ignore_signals([:int, :term, :hup], () => catch_up(last_save_time))
+}
 
 // Nothing is saved while the game is suspended, and its title bar is out of sight.
 pub fn prepare_to_suspend() {
