@@ -832,3 +832,26 @@ test "while play isn't being saved, a hint comes from the lookout, unless anothe
   )
   expect player.pauses_after(typed).contains(message)
 }
+
+const keypad_fives: List<Text> = ["\x1b[E", "\x1b[G", "\x1bOE"]
+
+// Expects these bytes to count as a key that does nothing, or else as no key, wherever they arrive.
+fn expect_idle(sent: [u8], is_key: Bool) {
+  (typed, before, after) = each(
+    ("z", "240 m³ runs from the reservoir", idle_answer),
+    ("z?", "How to keep a lock", "U undo"),
+    ("zw", "Watching the old keeper.", "U undo"),
+    ("zqn", question, "N new summer"),
+  )
+  var player = Player.new(2), parser = tui.InputParser.new(sent.size + 1)
+  expect player.types(typed).contains(before)
+  kept = player.app.summer()
+
+  parser.push(sent)
+  parser.flush()
+  while parser.next_without_alt() is some(event) { player.session.send_event(event) }
+  expect player.types("").contains(if is_key { after } else { before })
+  expect player.app.summer() == kept
+}
+
+test "the keypad's 5 is a key, with Num Lock off" { expect_idle(each(keypad_fives), is_key: true) }
