@@ -855,3 +855,50 @@ fn expect_idle(sent: [u8], is_key: Bool) {
 }
 
 test "the keypad's 5 is a key, with Num Lock off" { expect_idle(each(keypad_fives), is_key: true) }
+
+// A terminal adds 1 to the bits of the modifiers and locks that are on.
+type Modifiers = Int where 2 <= it <= 256
+
+test "every key that the library has no name for is a key" (choice: u8, modifiers: Modifiers) {
+  keypad = "jklmnopqrstuvwxyEIX".char_list().map(last => "\x1bO{last}")
+  others: List<Text> = [
+    "\x1b[1;{modifiers}E",
+    "\x1bO{modifiers}E",
+    "\x1b[e",
+    "\x1b[57427~",
+    "\x1b[57427;{modifiers}u",
+  ]
+
+  all_keys = keypad + others
+  expect_idle(all_keys[choice % all_keys.size], is_key: true)
+}
+
+test "a letter from a keyboard that doesn't send UTF-8 is a key" {
+  expect_idle([each(0xa3, 0xe9)], is_key: true)
+}
+
+test "nothing that a terminal reports of its own accord is a key, and nor is a paste" (
+  choice: u8,
+  number: u8,
+) {
+  reports: List<Text> = [
+    "\x1b[I",  // the focus
+    "\x1b[O",
+    "\x1b[?997;1n",                 // light or dark
+    "\x1b[48;24;80;{number};640t",  // the window's size
+    "\x1b[12;{number}R",            // the cursor
+    "\x1b[<0;{number};1M",          // the mouse
+    "\x1b[97;1:3u",                 // a key's release
+    "\x1b[0n",                      // replies
+    "\x1b[?{number}u",
+    "\x1b[?1;2c",
+    "\x1b[>0;{number};1c",
+    "\x1b[?2026;2$y",
+    "\x1b]11;rgb:0/0/0\x07",
+    "\x1bP>|xterm({number})\x1b\\",
+    "\x1b[200~1x1\x1b[201~",
+    "\x1b[201~",
+  ]
+
+  expect_idle(reports[choice % reports.size], is_key: false)
+}
