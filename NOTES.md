@@ -41,6 +41,7 @@ None.
 - Only water is scored. Moves, undo and hints are free, and nothing evaporates during a puzzle.
 - The target earns three stars, up to half as much again earns two, and any other finish earns one. The best result stays after an undo or a restart.
 - In an unfinished puzzle, every key that does nothing says so. In a finished one, Tab, the arrows and other keys that aren't characters leave the result showing.
+- The keypad's 5 with Num Lock off is such a key, and counts wherever any key will do. What a terminal reports of its own accord isn't a key.
 - A finished puzzle takes no more moves until it's undone or restarted. A restart can be undone.
 - Every puzzle is open from the start, and is kept as it was left. Watching the target met doesn't change it or earn stars.
 - In a window of fewer than 33 rows, the list shows a sketch of the chosen canal: its gates, its water and levels and the reservoir's figure, without boats, side ponds or keys.

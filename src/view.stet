@@ -325,7 +325,23 @@ fn help_page(edit app: App) {
 
 // Ctrl-C, Ctrl-L and Ctrl-Z are left to the library, which quits, redraws and suspends.
 fn is_key_for_page(event: tui.Event) -> Bool {
-  event is :key(_, _) and event is not :key(:char('c' | 'l' | 'z'), :ctrl)
+  match event {
+    :key(:char('c' | 'l' | 'z'), :ctrl) => false
+    :key(_, _) => true
+    :unknown(sent) => is_unnamed_key(sent)
+    else => false
+  }
+}
+
+const numbers = ascii_set("0123456789;")
+
+// The library has no name for some keys, such as the keypad's 5, and passes them on just as it does
+// a terminal's own reports. A report has another ending, or more than numbers before it.
+fn is_unnamed_key(sent: [u8]) -> Bool {
+  if sent.starts_with("\x1bO") or not sent.starts_with("\x1b") { return true }
+  rest = sent.strip_prefix("\x1b[") else return false
+  is_end_of_paste = rest == "201~".bytes
+  rest[rest.skip(0, numbers)..] is ['E' | 'G' | 'e' | 'u' | '~'] and not is_end_of_paste
 }
 
 fn on_any_key(handle: fn()) {
