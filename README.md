@@ -20,12 +20,16 @@ It needs a window of at least 80 by 22, and looks best with 256 colors or more.
 
 The picture shows each key beside what it works. To solve the first puzzle, press Enter and then type `1x1`. Boats and paddles swing their own gates, so you never need a gate's key, and one U takes back such a move, gates and all. Hints, the first puzzle's coaching and W show the long way, `a1axs1`, since it teaches how a lock works.
 
+Alt and a key count as Esc and then that key, so Alt-Q in a puzzle quits. A paste is ignored.
+
 If a puzzle can no longer be finished, a warning at the top of the picture says how many times to undo.
 
 ## Your save
 Each puzzle's game, undo history and best result are saved as you play, in `$XDG_STATE_HOME/canal/summer`. If that variable is unset or empty, it's `~/.local/state/canal/summer`. Only one window can use that folder at a time.
 
-A damaged save is renamed `damaged-1`, `damaged-2` and so on, and is never removed. If the game can't save, the title bar says "Not saved", and the list gives the reason. Quitting with changes unsaved then exits with 1.
+A damaged save is renamed `damaged-1`, `damaged-2` and so on, and is never removed or offered back. If the game can't save, the title bar says "Not saved", and the list gives the reason. If you've played, quitting and Ctrl-Z check the save first, and say so if it lacks any of your play. Quitting then exits with 1.
+
+To put a save back, quit the game, copy your backup or the `damaged-` file over `summer`, and start again. One that really is damaged is set aside once more. If you put a sound save back with the game open, the game leaves it alone and stops saving. Quit and start again to play on from that save, or remove it to keep the play that's on the screen.
 
 ## What's proved
 These hold on any canal that can be laid out, and not just on the twelve. They don't rule out a crash or an endless loop. Which key does what is only tested, and so are all the words, figures and pictures on the screen.
@@ -56,13 +60,13 @@ These hold on any canal that can be laid out, and not just on the twelve. They d
 - Undoing as often as the warning says reaches a position that can be finished, even if you played on before the warning came. It's only tested that a warning is never a false alarm, and that fewer undos wouldn't do.
 - If the search for a dead end gives no warning, there's a way to finish. It's only tested that the search starts, and ends in time.
 - A warning leaves your game, your undo history and your best result alone.
-- In a puzzle with no coaching, a move never runs that search itself. Nor does a hint straight after another hint. It's only tested that coaching stops after the first puzzle.
+- In a puzzle with no coaching, a move never runs that search itself. It's only tested that coaching stops after the first puzzle.
 
 **Saving**
 - Whatever a save holds, each game that's loaded from it, with every position in its undo history, comes from legal moves from that puzzle's start. Each best result is a finished game that does too.
 - Whatever you've played in a puzzle, the steps that are saved for it give back the same game, undo history and best result, and play goes on from just those. Gathering the twelve into one file, getting it to the disk in time, reading it back and telling a sound file from a damaged one are only tested.
 - If you've set a move's gates by hand, it swings no more of them. So the steps in a save from before boats and paddles swung gates play as they did. Opening a whole save from then is only tested.
-- The program never removes a file, and only replaces one when it saves. It checks what's there before each save, but what that check finds and which file is then written are only tested. So it isn't proved that a damaged save is kept, or that one which this run neither loaded nor wrote is left alone.
+- The program never removes a file, and only replaces one when it saves. It checks what's there before each save, but what that check finds and which file is then written are only tested. So it isn't proved that a damaged save is kept, or that a different sound one is left alone.
 
 ## What's checked as it runs
 Opening a puzzle solves it. The route is then played from the start by the same rules as your moves, with each gate worked by its own key, and the water that it draws becomes the target. If there were no route, or it didn't finish, the puzzle wouldn't open. A hint's route is checked in the same way, and so is the route that a warning's undos lead back to.
@@ -80,6 +84,8 @@ The check itself is proved: every puzzle that opens has a route from its untouch
 - A move's message names each gate that swung, and whatever you're told fits the narrowest window. That's tried in every position of the first puzzle, which has the most to say, and at random in all but the last of the others.
 - Each boat floats on its own pool, and its number and length show, in every queue that can form, at three sizes of window, and a warning hides no key, level or boat.
 - The last key is saved however you quit, and a kill or a power cut during a save leaves a whole one. Keys don't wait for a disk that has hung, and you're told of one that's hung, full or blocked. Those are tested on a simulated machine, and the built program is also killed, run twice at once and has its terminal closed.
+- A sound save that's put in place of the game's own is left alone, through any mix of saves and failed ones. Whatever has happened to the save, quitting keeps all your play or says that it can't.
+- On a disk that answers only now and then, each move is saved within a second and before Ctrl-Z suspends the game, or you're told. The built program saves in time and obeys SIGTERM with hints, puzzles to open or a flood of keys waiting.
 - A save that's cut short or changed in any one byte counts as damaged, and only N and Y forget a sound one.
 - With all twelve finished and 100,000 moves of history, the built program shows the list within two seconds.
 - The wording, the keys, the stars, and everything else on the screen.
