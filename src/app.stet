@@ -239,9 +239,7 @@ pub fn Sitting.next_frame(edit self) { @motion = (@motion else return).next_fram
 pub type Demonstration { pub sitting: Sitting, played: Size = 0 }
 
 pub fn Demonstration.play_next(edit self) {
-  puzzle = copy @sitting.game.puzzle
-  move = puzzle.route.get(@played) else return
-  key = keys.for_move(puzzle.start.canal.value, move)
+  key = @sitting.game.puzzle.route_keys().char_list().get(@played) else return
   @sitting.press(key)
   @sitting.notice.text.insert(0, "Key {key}. ")
   @played += 1

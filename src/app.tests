@@ -1,9 +1,6 @@
 import random
 import ./solver
-
-fn sitting_of(number: Size) -> Sitting {
-  Sitting.new(Frozen.of(Puzzle.new(puzzles.settings[number - 1])))
-}
+import ./tests/fixtures { AnyPuzzle, SmallPuzzle, press_keys, sitting_after }
 
 // No route is nearly this long, so hints that get this far are going round in circles.
 const max_hints = 300
@@ -31,24 +28,23 @@ fn Sitting.follow_hints(edit self, water: Int) {
 
 test "following the hints from the start meets every puzzle's target" {
   set_time_limit(120s)
-  var sitting = sitting_of(each(1..=12))
+  var sitting = sitting_after(each(1..=12))
   sitting.follow_hints(sitting.game.puzzle.target)
   sitting.hint()
   expect sitting.notice.text == "Every boat is through."
 }
 
-type Number = Size where 1 <= it <= 12
 type Strays = Size where it <= 20
 
 test "following the hints after straying from the route uses the water that they forecast" (
-  number: Number,
+  number: AnyPuzzle,
   strays: Strays,
   seed: u64,
 ) {
   set_time_limit(120s)
-  var sitting = sitting_of(number), rng = random.new(seed)
-  route = copy sitting.game.puzzle.route
-  for move in route[..rng.below(route.size)] { sitting.play(move) }
+  var sitting = sitting_after(number), rng = random.new(seed)
+  route = sitting.game.puzzle.route_keys()
+  press_keys(edit sitting, route[..rng.below(route.size)])
   typed = "asdfgzxcvbjk12345".char_list()
   for _ in 0..strays { sitting.press(typed[rng.below(typed.size)]) }
 
@@ -61,18 +57,17 @@ test "following the hints after straying from the route uses the water that they
   }
 }
 
-type Small = Size where 1 <= it <= 9
-
-test "a hint that's remembered is the one that a new search gives" (number: Small, seed: u64) {
+test "a hint that's remembered is the one that a new search gives" (
+  number: SmallPuzzle,
+  seed: u64,
+) {
   set_time_limit(120s)
-  var sitting = sitting_of(number), rng = random.new(seed)
+  var sitting = sitting_after(number), rng = random.new(seed)
   typed = "asdfzxcvjk1234asdzxc123uuuuhhhr".char_list()
   for _ in 0..100 {
     match typed[rng.below(typed.size)] {
-      'u' => sitting.undo()
       'h' => sitting.hint()
-      'r' => sitting.restart()
-      key => sitting.press(key)
+      key => press_keys(edit sitting, "{key}")
     }
 
     if sitting.outlook is some(known) { expect known == Outlook.of(sitting.game) }

@@ -1,9 +1,7 @@
-fn game_of(number: Size) -> Game {
-  Game.new(Frozen.of(Puzzle.new(puzzles.settings[number - 1])))
-}
+import ./tests/fixtures { game_after }
 
 test "undo goes back through every move and a restart, and skips refused moves" {
-  var game = game_of(7), seen = List<Position>()
+  var game = game_after(7), seen = List<Position>()
   for move in copy game.puzzle.route {
     seen.push(game.now)
     game.play(move)
@@ -19,7 +17,7 @@ test "undo goes back through every move and a restart, and skips refused moves" 
 }
 
 test "undo has no limit" {
-  var game = game_of(1), undone = 0
+  var game = game_after(1), undone = 0
   for _ in 0..300_000 { game.play(:gate(0)) }
 
   // A long history can be dropped, too.
@@ -31,7 +29,7 @@ test "undo has no limit" {
 }
 
 test "playing a game's steps again gives the same game, with its whole history" {
-  var game = game_of(7)
+  var game = game_after(7)
   for move in copy game.puzzle.route { game.play(move) }
   game.restart()
   game.play(:gate(0))
@@ -43,7 +41,7 @@ test "playing a game's steps again gives the same game, with its whole history" 
 }
 
 test "steps that a player couldn't have taken give no game" {
-  puzzle = copy game_of(1).puzzle
+  puzzle = copy game_after(1).puzzle
   finish = puzzle.route.map(move => Step.move(move))
   expect replay(puzzle, finish) is not none
 

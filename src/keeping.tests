@@ -5,9 +5,9 @@ import server/scenarios {
   HostProcess, becomes_true, power_loss, read_file, read_file_bytes, remove_file, set_disk_fault,
   start_command, wait, write_file,
 }
-import ./app { App }
 import ./main
 import ./summer
+import ./tests/fixtures { app_after }
 
 const down = "\x1b[B"
 const save_path = "state/canal/summer"
@@ -375,15 +375,6 @@ fn Window.leaves(self, way: Way) -> Int? {
 }
 
 fn Window.has_complained(self) -> Bool { @process.terminal_output().contains("canal: ") }
-
-// A puzzle that's been opened, with these keys pressed in it.
-fn app_after(number: Size, typed: Str) -> App {
-  var played = App.new()
-  played.move_selection(number - 1)
-  played.open_selected()
-  for key in typed.chars { played.sitting().press(key) }
-  played
-}
 
 fn window_after_first_puzzle() -> Window {
   window = Window.new()

@@ -1,16 +1,6 @@
-import ./keys
-import ./puzzles { Puzzle }
+import ./tests/fixtures { game_after }
 
 with Lookout = Desk.new()
-
-fn game_after(typed: Str) -> Game {
-  var played = Game.new(Frozen.of(Puzzle.new(puzzles.settings[7])))
-  for key in typed.chars {
-    played.play(keys.move_for(played.now.canal.value, key) else panic("{key} makes no move"))
-  }
-
-  played
-}
 
 // Asks as the screen does, until there's an answer.
 fn undos_needed(asked: Game) -> Size? {
@@ -24,7 +14,7 @@ fn undos_needed(asked: Game) -> Size? {
 
 test "the latest question is answered, whenever it replaces the one before" {
   run_as_written()
-  games = [game_after("a3ad"), game_after("a3ad1"), game_after("a3ad1d")]
+  games = [game_after(8, "a3ad"), game_after(8, "a3ad1"), game_after(8, "a3ad1d")]
   (first, second, yields) = (each(0..3), each(0..3), each(0..4))
   undos = keep_watch(() => {
     _ = Lookout.ask(games[first])

@@ -3,25 +3,9 @@ import ./canal { Boat, Heading, Length, LockPlan, Plan }
 import ./keys
 import ./model
 import ./puzzles { Puzzle, Setting }
+import ./tests/fixtures { game_after, sitting_of, start_of }
 
-fn game_of(setting: Setting) -> Game { Game.new(Frozen.of(Puzzle.new(setting))) }
-
-// Refused keys are skipped.
-fn Game.types(edit self, typed: Str) {
-  for key in typed.chars {
-    if key == 'r' {
-      @restart()
-    } else if keys.move_for(@now.canal.value, key) is some(move) {
-      @play(move) catch _ {}
-    }
-  }
-}
-
-fn undos_after(number: Size, typed: Str) -> Size {
-  var played = game_of(puzzles.settings[number - 1])
-  played.types(typed)
-  Outlook.of(played).undos
-}
+fn undos_after(number: Size, typed: Str) -> Size { Outlook.of(game_after(number, typed)).undos }
 
 test "boats that meet in a staircase are a dead end, though no water has been used" {
   expect undos_after(8, "a3ad") == 0 and undos_after(8, "a3ad1") == 1
@@ -38,6 +22,18 @@ test "every move in a dead end counts, but not a refused key or what came before
 
 test "a dead end can be any number of moves deep" {
   expect undos_after(8, "{"a".repeat(20_000)}a3ad1{"d".repeat(20_000)}") == 20_001
+}
+
+// Refused keys are skipped. Unlike a player, this can go on after a finish, or restart at the
+// start.
+fn Game.types(edit self, typed: Str) {
+  for key in typed.chars {
+    if key == 'r' {
+      @restart()
+    } else if keys.move_for(@now.canal.value, key) is some(move) {
+      @play(move) catch _ {}
+    }
+  }
 }
 
 type Ponds = Size where it <= 2
@@ -67,7 +63,7 @@ test "on any small hill, it counts the undos that trying every move does" (
   // The reservoir has little more than the target, so that waste soon leads to a dead end.
   setting = Setting { name: "", date: "", lesson: "", plan }
   reservoir = Size(Puzzle.new(setting).target + spare)
-  var played = game_of(Setting { ..setting, plan: Plan { ..plan, reservoir } })
+  var played = sitting_of(Setting { ..setting, plan: Plan { ..plan, reservoir } }).game
   var rng = random.new(seed)
   typed = "asdfgzxcvbjk123123asdfgzxcvbjk123123r".char_list()
   for _ in 0..tries { played.types("{typed[rng.below(typed.size)]}") }
@@ -79,7 +75,7 @@ test "on any small hill, it counts the undos that trying every move does" (
 }
 
 test "a solver that has found a route can be asked again" {
-  start = game_of(puzzles.settings[3]).now
+  start = start_of(4)
   var reused = Solver.new()
   expect reused.best_route(start) is some(first) and reused.best_route(start) == first
 }

@@ -1,6 +1,7 @@
 // The summer's puzzles, in order. No target is written here: each is the water that the solver's
 // own route draws when it's played.
 import ./canal { Boat, Canal, Length, LockPlan, Plan }
+import ./keys
 import ./rules { Move, Position }
 import ./solver
 
@@ -33,6 +34,11 @@ pub fn Puzzle.new(setting: Setting) -> Puzzle {
     route: route.moves,
     target: route.water,
   }
+}
+
+// The keys that a player would press to follow the route.
+pub fn Puzzle.route_keys(self) -> Text {
+  @route.map(move => "{keys.for_move(@start.canal.value, move)}").join("")
 }
 
 fn eastbound(name: Str, length: Length) -> Boat { Boat { name, length, heading: :east } }

@@ -1,6 +1,6 @@
 import random
-import ./keys
 import ./model { can_finish }
+import ./tests/fixtures { AnyPuzzle, start_of }
 import ./words
 
 fn least_water(plan: Plan) -> Int? { solver.best_route(Position.new(Canal.new(plan)))?.water }
@@ -73,13 +73,11 @@ fn check_position(position: Position) {
   }
 }
 
-type Number = Size where it < 12
-
 test "in random play nowhere is overcrowded, the account adds up and refusals are explained" (
-  number: Number,
+  number: AnyPuzzle,
   seed: u64,
 ) {
-  var position = Position.new(Canal.new(settings[number].plan)), rng = random.new(seed)
+  var position = start_of(number), rng = random.new(seed)
   typed = "asdfgzxcvbjk1234512345".char_list()
   for _ in 0..1000 {
     move = keys.move_for(position.canal.value, typed[rng.below(typed.size)]) else continue
@@ -94,10 +92,10 @@ test "in random play nowhere is overcrowded, the account adds up and refusals ar
 }
 
 test "in random play each turn leaves the canal as swinging its gates by hand would" (
-  number: Number,
+  number: AnyPuzzle,
   seed: u64,
 ) {
-  var position = Position.new(Canal.new(settings[number].plan)), rng = random.new(seed)
+  var position = start_of(number), rng = random.new(seed)
   typed = "asdfgzxcvbjk12345".char_list()
   for _ in 0..300 {
     move = keys.move_for(position.canal.value, typed[rng.below(typed.size)]) else continue

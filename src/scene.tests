@@ -1,7 +1,6 @@
 import extra/tui { Frame }
 import ./canal { Plan }
-
-fn start_of(setting: puzzles.Setting) -> Position { Position.new(Canal.new(setting.plan)) }
+import ./tests/fixtures { AnyPuzzle, start_of }
 
 // Every picture here has a long warning on it, which mustn't hide anything either.
 const warning = words.dead_end(1_000_000)
@@ -50,10 +49,8 @@ test "nothing that the player needs is hidden, at any step of any route" {
   }
 }
 
-type Number = Size where it < 12
-
-test "nor after any other moves" (number: Number, choices: [u8; 200]) {
-  var position = start_of(puzzles.settings[number])
+test "nor after any other moves" (number: AnyPuzzle, choices: [u8; 200]) {
+  var position = start_of(number)
   typed = "asdfgzxcvbjk12345".char_list()
   for choice in choices {
     move = keys.move_for(position.canal.value, typed[choice % typed.size]) else continue
@@ -84,8 +81,7 @@ fn lengths_seen(position: Position, columns: Size = 80, rows: Size = 17) -> List
 }
 
 test "Endeavour and Swallow look equally long as they wait, and longer than Hope" {
-  [_, hope, endeavour, swallow] =
-    lengths_seen(start_of(puzzles.settings[11])) else panic("there are four boats")
+  [_, hope, endeavour, swallow] = lengths_seen(start_of(12)) else panic("there are four boats")
   expect endeavour == swallow and endeavour > hope
 }
 
@@ -138,10 +134,10 @@ fn colors_at(styles: [List<tui.Style>], x: Int, y: Int) -> List<tui.Color> {
 }
 
 test "the boats of puzzles 7 and 10 wait afloat, and all four of puzzle 5 float in the summit" {
-  check_afloat(start_of(puzzles.settings[6]), 80, 17)
-  check_afloat(start_of(puzzles.settings[9]), 80, 17)
+  check_afloat(start_of(7), 80, 17)
+  check_afloat(start_of(10), 80, 17)
 
-  var position = start_of(puzzles.settings[4])
+  var position = start_of(5)
   for key in "a13axs13sza24axs24".chars {
     position.play(try keys.move_for(position.canal.value, key))
   }
@@ -188,11 +184,11 @@ type Columns = Size where 80 <= it <= 250
 type Rows = Size where 17 <= it <= 60
 
 test "and so do the boats that wait at the start, at any size" (
-  number: Number,
+  number: AnyPuzzle,
   columns: Columns,
   rows: Rows,
 ) {
-  check_labels(start_of(puzzles.settings[number]), columns, rows)
-  check_lengths(start_of(puzzles.settings[number]), columns, rows)
-  check_afloat(start_of(puzzles.settings[number]), columns, rows)
+  check_labels(start_of(number), columns, rows)
+  check_lengths(start_of(number), columns, rows)
+  check_afloat(start_of(number), columns, rows)
 }

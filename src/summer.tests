@@ -1,32 +1,20 @@
 import random
 import ./app { App }
-import ./keys
+import ./tests/fixtures { press_keys, small_puzzles }
 
-// The later puzzles are left out only because each takes a moment to solve. test/save.stet saves
-// all twelve.
-const quick_puzzles = 9
-
-// Wanders among the puzzles, and finishes some of them.
+// Wanders among the small puzzles, and finishes some of them. test/save.stet saves all twelve.
 fn summer_of_play(seed: u64) -> Summer {
   var played = App.new(), rng = random.new(seed)
   typed = "asdfzxcvjk1234uur".char_list()
   for _ in 0..6 {
-    played.move_selection(rng.below(quick_puzzles) - played.selected)
+    played.move_selection(rng.below(small_puzzles) - played.selected)
     played.open_selected()
     edit sitting = played.sitting()
-    puzzle = copy sitting.game.puzzle
     if rng.below(2) == 0 {
-      sitting.restart()
-      for move in puzzle.route { sitting.press(keys.for_move(puzzle.start.canal.value, move)) }
+      press_keys(edit sitting, "r{sitting.game.puzzle.route_keys()}")
     }
 
-    for _ in 0..rng.below(30) {
-      match typed[rng.below(typed.size)] {
-        'u' => sitting.undo()
-        'r' => sitting.restart()
-        key => sitting.press(key)
-      }
-    }
+    for _ in 0..rng.below(30) { press_keys(edit sitting, "{typed[rng.below(typed.size)]}") }
   }
 
   played.summer()

@@ -8,6 +8,7 @@ import ./outlook { Survey }
 import ./saver { Status, Tray }
 import ./store { Trouble }
 import ./summer { Summer }
+import ./tests/fixtures { AnyButLastPuzzle, SmallPuzzle, press_keys, sitting_of }
 
 const down = "\x1b[B"
 
@@ -172,7 +173,7 @@ fn figure_after(line: Str, label: Str) -> Int? {
 type Paddle = Size where it < 7
 
 test "the account on the screen adds up, whichever paddles are raised" (
-  number: Number,
+  number: AnyButLastPuzzle,
   paddles: [Paddle; 16],
 ) {
   var player = Player.new(number)
@@ -187,7 +188,7 @@ test "the account on the screen adds up, whichever paddles are raised" (
 }
 
 test "any figure that's called the reservoir is what the reservoir holds" (
-  number: Number,
+  number: AnyButLastPuzzle,
   paddles: [Paddle; 8],
 ) {
   var player = Player.new(number)
@@ -203,10 +204,9 @@ test "every target is met by typing its route, and no text is cut short" {
   set_time_limit(120s)
   var player = Player.new(1)
   for _ in puzzles.settings {
-    puzzle = copy player.app.sitting().game.puzzle
     var screen = ""
-    for move in puzzle.route {
-      screen = player.types("{keys.for_move(puzzle.start.canal.value, move)}")
+    for key in player.route().chars {
+      screen = player.types("{key}")
       expect not screen.contains("…")
     }
 
@@ -297,7 +297,7 @@ test "the coach's advice after a wasted fill is shown to its end" {
 test "following the hints meets the target" {
   for number in 1..=9 {
     var player = Player.new(number)
-    for _ in 0..player.app.sitting().game.puzzle.route.size {
+    for _ in 0..player.route().size {
       _ = player.types("h")
       _ = player.types(copy player.app.sitting().notice.text["Press ".size..][..1])
     }
@@ -331,13 +331,11 @@ test "watching the target met leaves the player's game and results alone" {
   expect not player.types("q").contains("★")
 }
 
-// The last puzzle is left out only because each hint in it takes a moment.
-type Number = Size where 1 <= it <= 11
 type Columns = Int where 0 <= it <= 140
 type Rows = Int where 0 <= it <= 40
 type Step = key(u8) | wait | resize(Columns, Rows)
 
-test "no keys, waits or window sizes make it panic" (number: Number, steps: [Step; 40]) {
+test "no keys, waits or window sizes make it panic" (number: AnyButLastPuzzle, steps: [Step; 40]) {
   typed = "asdfgzxcvbjk12345asdfzxcv12urhw?\r".char_list()
   var player = Player.new(number)
   for step in steps {
@@ -401,16 +399,14 @@ test "all that's said fits the narrowest window, after any key in any position o
 }
 
 test "all that's said fits the narrowest window, after straying from any route" (
-  number: Number,
+  number: AnyButLastPuzzle,
   followed: u8,
   choices: [u8; 30],
 ) {
   set_time_limit(120s)
   var player = Player.new(number)
-  puzzle = copy player.app.sitting().game.puzzle
-  for move in puzzle.route[..followed % (puzzle.route.size + 1)] {
-    player.reads_all_after(keys.for_move(puzzle.start.canal.value, move))
-  }
+  route = player.route()
+  for key in route[..followed % (route.size + 1)].chars { player.reads_all_after(key) }
 
   typed = "asdfgzxcvbjk12345zxcvhhur".char_list()
   for choice in choices { player.reads_all_after(typed[choice % typed.size]) }
@@ -494,11 +490,8 @@ fn undos_shown(screen: Str) -> Int {
   figure_after(above_account, "No way to finish: undo") else 0
 }
 
-// The model would take too long over the later puzzles.
-type Small = Size where 1 <= it <= 9
-
 test "in any play the warning comes when it's true, is never wrong, and changes nothing" (
-  number: Small,
+  number: SmallPuzzle,
   seed: u64,
 ) {
   set_time_limit(120s)
@@ -678,6 +671,7 @@ test "in a puzzle, the notice takes only spare room in the title bar" {
   expect screen.replace("Not saved", "").words().list() == before.words().list()
 }
 
+fn Player.route(self) -> Text { @app.sitting().game.puzzle.route_keys() }
 fn Player.now(self) -> Position { @app.sitting().game.now }
 
 // The keys of the gates that the picture shows as open.
@@ -753,9 +747,8 @@ test "every target is met without pressing a gate's key" {
   set_time_limit(120s)
   var player = Player.new(1, (80, 22))
   for _ in puzzles.settings {
-    puzzle = copy player.app.sitting().game.puzzle
-    for move in puzzle.route.filter(move => move is not :gate(_)) {
-      player.reads_all_after(keys.for_move(puzzle.start.canal.value, move))
+    for key in player.route().chars {
+      if keys.part_for(key) != "gate" { player.reads_all_after(key) }
     }
 
     _ = player.types("\r")
@@ -793,9 +786,9 @@ test "any boat's last move fits beside the longest result" {
   for boat in puzzles.settings.flat_map(setting => setting.plan.boats) {
     var setting = copy first
     setting.plan.boats[0].name = boat.name
-    var sitting = Sitting.new(Frozen.of(puzzles.Puzzle.new(setting)))
+    var sitting = sitting_of(setting)
     var session = ui.Session.new((80, 22))
-    for key in "1x1".chars { sitting.press(key) }
+    press_keys(edit sitting, "1x1")
     frame = session.render((edit provider) => with ui.View = edit provider {
       show_sitting(sitting, 1, 22, ending)
     })

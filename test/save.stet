@@ -8,7 +8,6 @@ import tasks
 import unix
 import extra/tui
 import /src/app { App }
-import /src/keys
 import /src/puzzles
 import /src/summer { Summer }
 import ./typing
@@ -111,11 +110,7 @@ fn longest_summer() -> Summer {
   var played = App.new()
   for _ in puzzles.settings {
     played.open_selected()
-    puzzle = copy played.sitting().game.puzzle
-    for move in puzzle.route {
-      played.sitting().press(keys.for_move(puzzle.start.canal.value, move))
-    }
-
+    for key in played.sitting().game.puzzle.route_keys().chars { played.sitting().press(key) }
     played.open_next()
   }
 
