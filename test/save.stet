@@ -1,70 +1,20 @@
-// Stops the built program, PROGRAM, in ways that only a real system can, and starts it again. A
-// script starts in an empty folder, so none of these saves is a player's own.
-import exec
+// Stops the built program, PROGRAM, in ways that only a real system can, and starts it again.
 import io
-import net
-import settings
 import tasks
 import unix
-import extra/tui
 import /src/app { App }
 import /src/puzzles
 import /src/summer { Summer }
-import ./typing
-
-const up = "\x1b[A"
-const down = "\x1b[B"
-const leaves_the_screen = "\x1b[?1049l"
+import ./window { Window, at_list, down, up }
 
 // In the last puzzle, most of these hints take a search of their own.
 const moves_with_hints = "hsh3hshghshchshghshvhshghsh3hshfhshbhsh"
-
-type Window { child: exec.Child, terminal: net.ConnId, screen: tui.Pane }
-
-fn Window.new(state_home: Setting, cpus: List<Int>? = none) -> Window {
-  program = settings.program("PROGRAM") else panic("PROGRAM isn't set")
-  options = exec.Start {
-    input: :terminal,
-    output: :terminal,
-    error: :terminal,
-    rows: 22,
-    columns: 80,
-    cpus,
-    input_permit: exec.any_input(),
-    settings: [exec.EnvVar { name: "XDG_STATE_HOME", value: state_home }],
-  }
-
-  :started(child) = exec.start(program, options) else panic("it didn't start")
-  terminal = Exec.stream(child, :input) else panic("it has no terminal")
-  Window { child, terminal, screen: tui.Pane.new(80, 22, 0) }
-}
-
-fn Window.shows(edit self, typed: Str, text: Str) {
-  typing.answers(@terminal, edit @screen, typed, text, 2s)
-}
-
-fn Window.has(self, text: Str) -> Bool { @screen.frame(0).text().contains(text) }
-
-fn at_list(state_home: Setting, cpus: List<Int>? = none) -> Window {
-  var window = Window.new(state_home, cpus)
-  window.shows("", "Q quit")
-  window
-}
-
-fn Window.exits_with(edit self, code: Int) {
-  // Read to the end, since it can't end while the terminal's buffer is full.
-  while tasks.limit_waits(10s, () => @terminal.next()) is not none {}
-  if not (exec.wait_for_end(@child) is :exited(actual) and actual == code) {
-    panic("it didn't exit with {code}")
-  }
-}
 
 fn closes_the_terminal() {
   var window = at_list("closed")
   window.shows("{up}\r", "Target 960")
   window.shows("za12ar", "Back to the start.")
-  _ = Net.close(window.terminal)
-  _ = exec.wait_for_end(window.child)
+  window.is_closed()
 
   window = at_list("closed")
   window.shows("", "> 12")
@@ -84,7 +34,7 @@ fn opens_two_windows() {
   other.shows("\ra", "Gate A swings open.")
 
   _ = tasks.sleep(1s)
-  _ = exec.stop(first.child, :kill, 1s)
+  first.is_killed()
   var window = at_list("shared")
   window.shows("", "in hand")
   window.shows("\r", "Drawn 0 m³: locks -360, side ponds +120, rivers +240")
@@ -128,28 +78,17 @@ fn loads_a_long_summer() {
   window.shows("u".repeat(200), "undo 99800 times.")
 
   _ = tasks.sleep(1s)
-  _ = exec.stop(window.child, :kill, 1s)
+  window.is_killed()
   window = at_list("long")
   window.shows("\r", "undo 99800 times.")
-}
-
-// Types the keys, and then follows the screen for this long. The disk is a healthy one.
-fn Window.types(edit self, typed: Str, time: Duration) {
-  @terminal.add(typed.bytes)
-  tasks.limit_waits(time, () => {
-    while (@terminal.next() catch _ { none }) is some(output) {
-      _ = @screen.push(output)
-      if @has("Not saved") { panic("it says that play isn't saved") }
-    }
-  })
 }
 
 // Starts with no save.
 fn at_last_puzzle(state_home: Setting, cpus: List<Int>? = none) -> Window {
   io.remove_tree("{state_home}")
   var window = at_list(state_home, cpus)
-  typing.answers(window.terminal, edit window.screen, "{up}\r", "Target 960", 10s)
-  window.types("", 1s)
+  window.shows("{up}\r", "Target 960", 10s)
+  window.keeps_saving("", 1s)
   window
 }
 
@@ -161,33 +100,22 @@ fn saved_steps(folder: Str) -> Size {
 
 fn is_killed_behind_hints() {
   var window = at_last_puzzle("killed")
-  for key in "shghsh3hshgh".chars { window.types("{key}", 100ms) }
+  for key in "shghsh3hshgh".chars { window.keeps_saving("{key}", 100ms) }
   moves_shown = if window.has("/G/") { 2 } else { 1 }
-  for key in "chshghvh".chars { window.types("{key}", 100ms) }
-  window.types("", 200ms)
-  _ = exec.stop(window.child, :kill, 1s)
+  for key in "chshghvh".chars { window.keeps_saving("{key}", 100ms) }
+  window.keeps_saving("", 200ms)
+  window.is_killed()
   if saved_steps("killed") < moves_shown { panic("a move that was shown a second ago is lost") }
 }
 
 fn waits_for_its_hints() {
   var window = at_last_puzzle("patient")
-  for key in "shghsh3hshghchshghvh".chars { window.types("{key}", 100ms) }
-  window.types("8", 0s)
-  while not window.has("no boat 8") { window.types("", 100ms) }
-  window.types("qq", 0s)
+  for key in "shghsh3hshghchshghvh".chars { window.keeps_saving("{key}", 100ms) }
+  window.keeps_saving("8", 0s)
+  while not window.has("no boat 8") { window.keeps_saving("", 100ms) }
+  window.keeps_saving("qq", 0s)
   window.exits_with(0)
   if saved_steps("patient") != 10 { panic("it didn't keep just the ten moves") }
-}
-
-// Sends SIGTERM, and expects it to end the program within two seconds, with nothing printed.
-fn Window.is_terminated(edit self) {
-  _ = Exec.signal(@child, :term, false)
-  sent_at = Clock.monotonic()
-  var output = List<u8>()
-  while tasks.limit_waits(10s, () => @terminal.next()) is some(more) { output.extend(more) }
-  if exec.wait_for_end(@child) is not :killed(15) { panic("it didn't end by the signal") }
-  if Clock.monotonic() - sent_at > 2s { panic("it was slow to end") }
-  if not output.ends_with(leaves_the_screen) { panic("it printed something") }
 }
 
 fn stops_with_hints_waiting(is_closed: Bool) {
@@ -195,18 +123,12 @@ fn stops_with_hints_waiting(is_closed: Bool) {
   core: List<Int> = [Process.cpus()[0]]
   folder: Setting = if is_closed { "hung_up" } else { "terminated" }
   var window = at_last_puzzle(folder, core), busy = at_last_puzzle("busy", core)
-  busy.types(moves_with_hints, 0s)
+  busy.keeps_saving(moves_with_hints, 0s)
 
   window.shows("s", "Gate S swings open.")
   window.shows("g", "Gate G swings open.")
-  window.types(moves_with_hints, 300ms)
-  if is_closed {
-    _ = Net.close(window.terminal)
-    if exec.wait_for_end(window.child) is not :killed(1) { panic("it didn't end by the hangup") }
-  } else {
-    window.is_terminated()
-  }
-
+  window.keeps_saving(moves_with_hints, 300ms)
+  if is_closed { window.is_closed() } else { window.is_terminated() }
   if saved_steps(folder) < 2 { panic("a move that was shown is lost") }
 }
 
@@ -219,13 +141,11 @@ const slow_keys: List<Text> = [
 ]
 
 // Types a move with these keys behind it, so that its save has to share the time with them.
-fn Window.moves_ahead_of(edit self, typed: Str) { @terminal.add("s{typed}".bytes) }
-
 fn keeps_up_with(typed: Str) {
   var window = at_last_puzzle("ahead")
   before = io.read("ahead/canal/summer")
-  window.moves_ahead_of(typed)
-  window.types("", 1s)
+  window.types("s{typed}")
+  window.keeps_saving("", 1s)
   if io.read("ahead/canal/summer") == before { panic("nothing was saved in a second") }
   window.is_terminated()
 
@@ -233,8 +153,8 @@ fn keeps_up_with(typed: Str) {
   if typed.contains("ny") { return }
   window = at_last_puzzle("ahead")
   io.save("ahead/canal/summer", Summer {}.encode())
-  window.moves_ahead_of(typed)
-  typing.answers(window.terminal, edit window.screen, "", "Not saved", 1s)
+  window.types("s{typed}")
+  window.shows("", "Not saved", 1s)
 }
 
 fn main() {
