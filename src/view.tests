@@ -4,44 +4,16 @@ import system { FsError }
 import ./keys
 import ./lookout { Desk }
 import ./model
-import ./outlook { Survey }
 import ./saver { Status, Tray }
 import ./store { Trouble }
 import ./summer { Summer }
-import ./tests/fixtures { AnyButLastPuzzle, SmallPuzzle, press_keys, sitting_of }
-
-const down = "\x1b[B"
-
-with Lookout = Desk.new(), Saver = Tray.new(Summer {})
-
-type Player { app: App, session: ui.Session }
-
-// Opens a puzzle from the list.
-fn Player.new(number: Size, size: (Int, Int) = (80, 24)) -> Player {
-  var player = Player { app: App.new(), session: ui.Session.new(size) }
-  _ = player.types("{down.repeat(number - 1)}\r")
-  player
+import ./tests/fixtures { AnyButLastPuzzle, SmallPuzzle, down, press_keys, sitting_of }
+import ./tests/player {
+  Player, Width, answer_question, figure_after, is_for_every_page, message_on, question, row_of,
+  undos_shown,
 }
 
-// Returns the text on the screen after these keys.
-fn Player.types(edit self, typed: Str) -> Text {
-  @session.send_keys(typed)
-  @frame().text()
-}
-
-fn Player.frame(edit self) -> tui.Frame {
-  @session.render((edit provider) => with ui.View = edit provider { show(edit @app) })
-}
-
-// Returns the text on the screen after this many frames.
-fn Player.waits(edit self, frames: Size) -> Text {
-  for _ in 0..frames {
-    @session.advance(motion.frame_time)
-    _ = @types("")
-  }
-
-  @types("")
-}
+with view
 
 test "the first puzzle is played, undone and finished" {
   var player = Player.new(1)
@@ -64,33 +36,6 @@ test "waste is compared with the target, and the list keeps the best result" {
   expect not player.session.has_quit()
   _ = player.types("q")
   expect player.session.has_quit()
-}
-
-test "a key that makes no move says why" {
-  var player = Player.new(1)
-  expect player.types("j").contains("This canal has no side pond J.")
-  expect player.types("2").contains("This canal has no boat 2.")
-  expect player.types("é").contains("That key does nothing here.")
-  expect player.types("u").contains("There's nothing to undo.")
-  expect player.types("r").contains("This is the start already.")
-}
-
-const idle_answer = "That key does nothing here. Press ? for help."
-
-test "Enter, Tab and the arrows say that they do nothing in an unfinished puzzle" {
-  var player = Player.new(2, (80, 22))
-  expect player.types(each("\r", "\t", "\x1b[A", down, "\x1b[C", "\x1b[D")).contains(idle_answer)
-}
-
-test "an unfinished puzzle answers every key" (key: tui.Key, mods: tui.Mods) {
-  // These three quit, redraw and suspend, on every page.
-  if mods is :ctrl and key is :char('c' | 'l' | 'z') { return }
-
-  var player = Player.new(2)
-  player.session.send_event(:key(key, mods))
-  screen = player.types("")
-  expect player.app.page is not :puzzle or player.app.sitting().notice.tone is not :welcome
-  if key is not :char(_) | :backspace | :escape { expect screen.contains(idle_answer) }
 }
 
 test "Backspace undoes a move on a terminal that sends it as Ctrl-H" {
@@ -118,16 +63,6 @@ test "each command works, however the terminal sends its key" {
   var player = Player.new(1)
   expect not player.types(before).contains(shown)
   expect player.types(spellings[each(0..spellings.size)]).contains(shown)
-}
-
-test "a page that asks for any key takes any key" (key: tui.Key, mods: tui.Mods) {
-  // These three quit, redraw and suspend, on every page.
-  if mods is :ctrl and key is :char('c' | 'l' | 'z') { return }
-
-  var player = Player.new(1)
-  expect player.types(each("?", "w")).contains("Any key")
-  player.session.send_event(:key(key, mods))
-  expect player.types("").contains("U undo") and player.app.sitting().notice.tone is :welcome
 }
 
 test "Ctrl-C quits from a puzzle, and from a page that asks for any key" {
@@ -161,13 +96,6 @@ test "the account adds up with side ponds" {
   var player = Player.new(6)
   expect player.types("jzjx").contains("Drawn 240 m³: locks 0, side ponds 0, rivers +240")
   expect player.types("j").contains("Drawn 240 m³: locks -120, side ponds +120, rivers +240")
-}
-
-// Reads the figure that follows a label, as in "locks +1,200,".
-fn figure_after(line: Str, label: Str) -> Int? {
-  (_, rest) = line.cut_text("{label} ")
-  (figure, _) = (try rest).cut(' ')
-  figure.replace(",", "").to_int()
 }
 
 type Paddle = Size where it < 7
@@ -238,8 +166,6 @@ test "the list shows the locks and the water of the first canal in a small windo
   (preview, _) = player.types("q").cut_text("Your best")
   expect preview.count("0.00 m") == 2 and preview.count("2.00 m") == 1
 }
-
-type Width = Int where 80 <= it <= 200
 
 test "at any size the list shows each gate, and each pool's water above its level" (width: Width) {
   set_time_limit(120s)
@@ -350,37 +276,6 @@ test "no keys, waits or window sizes make it panic" (number: AnyButLastPuzzle, s
   expect not player.types("").contains("…") and not player.session.has_quit()
 }
 
-// Returns what the two rows above the list of keys say after these keys.
-fn Player.message_after(edit self, typed: Str) -> Text { message_on(@types(typed), rows_below: 1) }
-
-fn message_on(screen: Str, rows_below: Size) -> Text {
-  [first, second, ..] =
-    screen.lines().last_items(rows_below + 2) else panic("there are too few rows")
-  "{first.trim()} {second.trim()}".trim()
-}
-
-// Presses a key, and expects the message to hold all that the player is being told, and to name
-// each gate that the key's move swung.
-fn Player.reads_all_after(edit self, key: Char) {
-  before = @now()
-  shown = @message_after("{key}")
-  sitting = @app.sitting()
-  verdict = words.verdict(sitting.game.now.water_used(), sitting.game.puzzle.target)
-  if sitting.notice.tone is :parting {
-    expect shown == "{sitting.notice.text} {verdict}"
-  } else if sitting.game.now.is_solved() and sitting.notice.tone is not :refusal {
-    expect shown == verdict
-  } else {
-    expect shown == sitting.notice.text
-  }
-
-  if keys.move_for(before.canal.value, key) is none { return }
-  (first_sentence, _) = shown.cut('.')
-  for gate, is_open in sitting.game.now.is_open {
-    if is_open != before.is_open[gate] { expect first_sentence.contains(" {keys.for_gate(gate)} ") }
-  }
-}
-
 // The coach adds a hint to what a move did, so the first puzzle has the most to say.
 test "all that's said fits the narrowest window, after any key in any position of the first puzzle" {
   set_time_limit(120s)
@@ -461,18 +356,6 @@ test "for any result, the bars have their own colors and a blank row between the
   expect colors[0] != colors[1]
 }
 
-// Returns the screen after these keys and a pause, in which the lookout answers its question.
-fn Player.pauses_after(edit self, typed: Str) -> Text {
-  _ = @types(typed)
-  _ = @waits(2)
-  answer_question()
-  @waits(2)
-}
-
-fn answer_question() {
-  if Lookout.question() is some(asked) { Lookout.answer(asked, Survey.of(asked)) }
-}
-
 test "a dead end is announced without asking, until it's undone" {
   set_time_limit(120s)
   var player = Player.new(12, (80, 22))
@@ -480,14 +363,6 @@ test "a dead end is announced without asking, until it's undone" {
   expect screen.contains("480 m³ runs from the west lock into the west river.")
   expect screen.contains("No way to finish: undo once.")
   expect not player.types("u").contains("No way")
-}
-
-// Reads the number of undos in the warning, or 0 if there's no warning. One that's under the
-// picture is a hint's, and doesn't count.
-fn undos_shown(screen: Str) -> Int {
-  (above_account, _) = screen.cut_text(" m³: locks ")
-  if above_account.contains("No way to finish: undo once.") { return 1 }
-  figure_after(above_account, "No way to finish: undo") else 0
 }
 
 test "in any play the warning comes when it's true, is never wrong, and changes nothing" (
@@ -562,12 +437,6 @@ test "no warning shows on the way to the last puzzle's target, or once it's met"
   expect screen.contains("You used 960 m³") and not screen.contains("No way")
 }
 
-// Starts again with only what's kept between runs.
-fn Player.comes_back(edit self) -> Text {
-  self = Player { app: App.resume(@app.summer()), session: ui.Session.new((80, 22)) }
-  @types("")
-}
-
 test "coming back chooses the puzzle that was last opened, and not the one that was last chosen" {
   var player = Player.new(3)
   _ = player.types("q{down}")
@@ -589,10 +458,6 @@ test "a target that was only watched is still unearned after coming back" {
   _ = player.types("w")
   expect player.waits(200).contains("That's how the target is met.")
   expect not player.comes_back().contains("★")
-}
-
-fn row_of(screen: Str, name: Str) -> Text {
-  screen.lines().first_where(line => line.contains(name)) else panic("{name} isn't listed")
 }
 
 test "a puzzle is in hand while it's neither finished nor at its start" {
@@ -618,8 +483,6 @@ test "the list sums up the best results, and the longest fits beside its mark" {
   expect puzzles.settings.all(setting => screen.contains(setting.name)) and not screen.contains("…")
 }
 
-const question = "Forget this summer? Y forgets it, any other key keeps it."
-
 test "N and Y clear every game, history and result, and choose the first puzzle" {
   var player = Player.new(1, (80, 22))
   expect player.types("a1axs1\rzq").contains("N new summer")
@@ -630,8 +493,7 @@ test "N and Y clear every game, history and result, and choose the first puzzle"
 }
 
 test "any other key only drops the question" (key: tui.Key, mods: tui.Mods) {
-  // These three quit, redraw and suspend, on every page.
-  if mods is :ctrl and key is :char('c' | 'l' | 'z') { return }
+  if is_for_every_page(key, mods) { return }
   if mods is :plain and key is :char('y' | 'Y') { return }
 
   var player = Player.new(2, (80, 22))
@@ -670,9 +532,6 @@ test "in a puzzle, the notice takes only spare room in the title bar" {
   expect screen.contains("Not saved") and screen.lines()[1..] == before.lines()[1..]
   expect screen.replace("Not saved", "").words().list() == before.words().list()
 }
-
-fn Player.route(self) -> Text { @app.sitting().game.puzzle.route_keys() }
-fn Player.now(self) -> Position { @app.sitting().game.now }
 
 // The keys of the gates that the picture shows as open.
 fn Player.open_gates(edit self) -> Text {
@@ -824,74 +683,4 @@ test "while play isn't being saved, a hint comes from the lookout, unless anothe
     ("8", "This canal has no boat 8."),
   )
   expect player.pauses_after(typed).contains(message)
-}
-
-const keypad_fives: List<Text> = ["\x1b[E", "\x1b[G", "\x1bOE"]
-
-// Expects these bytes to count as a key that does nothing, or else as no key, wherever they arrive.
-fn expect_idle(sent: [u8], is_key: Bool) {
-  (typed, before, after) = each(
-    ("z", "240 m³ runs from the reservoir", idle_answer),
-    ("z?", "How to keep a lock", "U undo"),
-    ("zw", "Watching the old keeper.", "U undo"),
-    ("zqn", question, "N new summer"),
-  )
-  var player = Player.new(2), parser = tui.InputParser.new(sent.size + 1)
-  expect player.types(typed).contains(before)
-  kept = player.app.summer()
-
-  parser.push(sent)
-  parser.flush()
-  while parser.next_without_alt() is some(event) { player.session.send_event(event) }
-  expect player.types("").contains(if is_key { after } else { before })
-  expect player.app.summer() == kept
-}
-
-test "the keypad's 5 is a key, with Num Lock off" { expect_idle(each(keypad_fives), is_key: true) }
-
-// A terminal adds 1 to the bits of the modifiers and locks that are on.
-type Modifiers = Int where 2 <= it <= 256
-
-test "every key that the library has no name for is a key" (choice: u8, modifiers: Modifiers) {
-  keypad = "jklmnopqrstuvwxyEIX".char_list().map(last => "\x1bO{last}")
-  others: List<Text> = [
-    "\x1b[1;{modifiers}E",
-    "\x1bO{modifiers}E",
-    "\x1b[e",
-    "\x1b[57427~",
-    "\x1b[57427;{modifiers}u",
-  ]
-
-  all_keys = keypad + others
-  expect_idle(all_keys[choice % all_keys.size], is_key: true)
-}
-
-test "a letter from a keyboard that doesn't send UTF-8 is a key" {
-  expect_idle([each(0xa3, 0xe9)], is_key: true)
-}
-
-test "nothing that a terminal reports of its own accord is a key, and nor is a paste" (
-  choice: u8,
-  number: u8,
-) {
-  reports: List<Text> = [
-    "\x1b[I",  // the focus
-    "\x1b[O",
-    "\x1b[?997;1n",                 // light or dark
-    "\x1b[48;24;80;{number};640t",  // the window's size
-    "\x1b[12;{number}R",            // the cursor
-    "\x1b[<0;{number};1M",          // the mouse
-    "\x1b[97;1:3u",                 // a key's release
-    "\x1b[0n",                      // replies
-    "\x1b[?{number}u",
-    "\x1b[?1;2c",
-    "\x1b[>0;{number};1c",
-    "\x1b[?2026;2$y",
-    "\x1b]11;rgb:0/0/0\x07",
-    "\x1bP>|xterm({number})\x1b\\",
-    "\x1b[200~1x1\x1b[201~",
-    "\x1b[201~",
-  ]
-
-  expect_idle(reports[choice % reports.size], is_key: false)
 }

@@ -1,4 +1,4 @@
-// The puzzles, as tests start from them. They're numbered from 1, as they are on the list.
+// What tests of any subject start from. Puzzles are numbered from 1, as they are on the list.
 import /src/app { App, Sitting }
 import /src/canal { Canal }
 import /src/game { Game }
@@ -47,3 +47,6 @@ pub fn press_keys(edit sitting: Sitting, typed: Str) {
     }
   }
 }
+
+pub const up = "\x1b[A"
+pub const down = "\x1b[B"
