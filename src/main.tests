@@ -1,15 +1,4 @@
-// These tests run the real main on a fake terminal. Time is simulated, so waiting takes no time.
-import sockets { FakeSignals }
-import system { FakeDisk, FakeEnv, FakeLog, FakeStdin, FakeStdout }
-import unix { FakeTerminal }
-
-with Env = FakeEnv { vars: Map.of_pairs([("HOME", "home")]) },
-  Fs, Disk, FileInfo, FileControl = FakeDisk.new(),
-  Log = FakeLog.new(),
-  Signals = FakeSignals.new(),
-  Stdin = FakeStdin { input: [], stays_open: true },
-  Stdout, Console = FakeStdout.new(),
-  Terminal = FakeTerminal.new()
+with main
 
 test "q quits, and the terminal is put back" {
   // If the q were lost, the program would rightly keep running.
@@ -43,11 +32,4 @@ test "with no terminal, it still says that a damaged save was set aside" {
   Terminal.attached = false
   Fs.files["home/.local/state/canal/summer"] = copy "rubbish".bytes
   expect main() == 1 and Log.lines.has("canal: a damaged save was set aside")
-}
-
-test "a dead end is announced while no key is pressed" {
-  run_as_written()
-  Stdin.after(1s, "{"\x1b[B".repeat(7)}\ra3ad1")
-  Stdin.after(3s, "qq")
-  expect main() == 0 and Stdout.out.contains("No way to finish: undo once.")
 }

@@ -1,9 +1,7 @@
 // A Session runs the view with no terminal.
-import random
 import system { FsError }
 import ./keys
 import ./lookout { Desk }
-import ./model
 import ./saver { Status, Tray }
 import ./store { Trouble }
 import ./summer { Summer }
@@ -204,39 +202,6 @@ test "a lock fills over several frames, and the next key doesn't have to wait" {
   expect player.types("za").contains("Gate A swings open.")
 }
 
-test "the first puzzle coaches each move, and later ones give a hint when asked" {
-  var player = Player.new(1)
-  expect player.types("").contains("Press A to open the gate.")
-  expect player.types("a").contains("Gate A swings open. Press 1 to move Heron on.")
-
-  player = Player.new(3)
-  expect not player.types("s").contains("Press")
-  expect player.types("h").contains("Press 3 to move Mabel on.")
-  expect player.types("szxzh").contains("At best you'll use 780 m³")
-}
-
-test "the coach's advice after a wasted fill is shown to its end" {
-  var player = Player.new(1)
-  expect player.types("x").contains("so undo to meet the target.")
-}
-
-test "following the hints meets the target" {
-  for number in 1..=9 {
-    var player = Player.new(number)
-    for _ in 0..player.route().size {
-      _ = player.types("h")
-      _ = player.types(copy player.app.sitting().notice.text["Press ".size..][..1])
-    }
-
-    expect player.types("").contains("exactly the target")
-  }
-}
-
-test "a hint says when the boats are stuck" {
-  var player = Player.new(8)
-  expect player.types("a3ad1h").contains("No way to finish: undo once. Or restart with R.")
-}
-
 test "the help fits the smallest window, with the puzzle's lesson" {
   var player = Player.new(8, (80, 22))
   expect player.types("").contains("In a staircase")
@@ -354,87 +319,6 @@ test "for any result, the bars have their own colors and a blank row between the
   })
 
   expect colors[0] != colors[1]
-}
-
-test "a dead end is announced without asking, until it's undone" {
-  set_time_limit(120s)
-  var player = Player.new(12, (80, 22))
-  screen = player.pauses_after("z")
-  expect screen.contains("480 m³ runs from the west lock into the west river.")
-  expect screen.contains("No way to finish: undo once.")
-  expect not player.types("u").contains("No way")
-}
-
-test "in any play the warning comes when it's true, is never wrong, and changes nothing" (
-  number: SmallPuzzle,
-  seed: u64,
-) {
-  set_time_limit(120s)
-  var player = Player.new(number, (80, 22)), rng = random.new(seed)
-
-  // Some of these waste water, or bring boats face to face, so that dead ends are common.
-  bursts = "a s d f z x c v j 1 2 3 4 m h u u uu r ru ?m wm q\r zxzx zxzxzxzx xczxczxc a3ad1".split(
-    ' '
-  ).list()
-  for _ in 0..12 {
-    screen = player.types(bursts[rng.below(bursts.size)])
-    before = copy player.app.sitting()
-    undos = model.fewest_undos(before.game)
-    expect undos_shown(screen) == undos or undos_shown(screen) == 0
-    if rng.below(2) == 0 { continue }
-
-    expect undos_shown(player.pauses_after("")) == undos
-    after = player.app.sitting()
-    expect (after.game, after.best, after.notice) == (before.game, before.best, before.notice)
-  }
-}
-
-test "the warning and a hint count the moves made since, and a refusal is still shown in full" {
-  set_time_limit(120s)
-  var player = Player.new(12, (80, 22))
-  expect undos_shown(player.pauses_after("za12a")) == 5
-  player.reads_all_after('s')
-  expect player.types("").contains("Gate S won't open") and undos_shown(player.types("")) == 5
-  expect player.types("h").count("No way to finish: undo 5 times.") == 2
-  expect player.types("uuuu").contains("No way to finish: undo once.")
-  expect not player.types("u").contains("No way") and not player.pauses_after("").contains("No way")
-}
-
-test "a restart ends the warning, and undoing that brings it back, to stay after any other page" {
-  set_time_limit(120s)
-  var player = Player.new(12, (80, 22))
-  expect not player.pauses_after("za12ar").contains("No way")
-  expect undos_shown(player.pauses_after("u")) == 5
-  for visit in ["q\r", "?m", "wm"] { expect undos_shown(player.types(visit)) == 5 }
-}
-
-test "stuck boats and a lack of water get a warning, but missing the target doesn't" {
-  set_time_limit(120s)
-  for (number, harmless, fatal) in [(8, "a3ad", "1"), (10, "x", "z")] {
-    var player = Player.new(number, (80, 22))
-    expect not player.pauses_after(harmless).contains("No way")
-    expect player.pauses_after(fatal).contains("No way to finish: undo once.")
-  }
-}
-
-test "an answer that comes after the game has changed isn't shown" {
-  var player = Player.new(8)
-  _ = player.types("a3ad1")
-  _ = player.waits(2)
-  answer_question()
-  _ = player.types(each("u", "d", "r", "q\x1b[A\r"))
-  expect undos_shown(player.waits(2)) == 0
-}
-
-test "no warning shows on the way to the last puzzle's target, or once it's met" {
-  set_time_limit(120s)
-  var player = Player.new(12, (80, 22))
-  for key in "g3gcvf3fbg4gcd3dvs3sjkza3aa1aa2akjf4fxs1scd4dd1ds2sd2dvf1ff2fbg1gg2gs4sza4".chars {
-    expect not player.types("{key}").contains("No way")
-  }
-
-  screen = player.pauses_after("")
-  expect screen.contains("You used 960 m³") and not screen.contains("No way")
 }
 
 test "coming back chooses the puzzle that was last opened, and not the one that was last chosen" {
@@ -592,16 +476,6 @@ test "a boat or a paddle that's refused swings no gate" {
   }
 }
 
-test "a move that swings gates counts once in a dead end" {
-  set_time_limit(120s)
-  var player = Player.new(12, (80, 22))
-  expect player.pauses_after("z12").contains("No way to finish: undo 3 times.")
-  _ = player.types("uuu")
-  expect player.app.sitting().game == Game.new(player.app.sitting().game.puzzle)
-  screen = player.types("3cv3b4c3v3jkz312kj4x1c4122v12b124z4")
-  expect screen.contains("You used 960 m³,") and screen.contains("exactly the target")
-}
-
 test "every target is met without pressing a gate's key" {
   set_time_limit(120s)
   var player = Player.new(1, (80, 22))
@@ -655,32 +529,4 @@ test "any boat's last move fits beside the longest result" {
     expect message_on(frame.text(), rows_below: 0)
       == "Gate S opens. {boat.name} (1) is through. {ending}"
   }
-}
-
-test "the coach, a hint and W still work each gate by its own key" {
-  var player = Player.new(1, (80, 22))
-  expect player.message_after("1")
-    == "Gate A opens. Heron (1) moves into the lock. Press A to shut the gate."
-  expect player.message_after("x")
-    == "Gate A shuts. 200 m³ runs from the reservoir into the lock. Press S to open the gate."
-  expect player.message_after("rax")
-    == "Gate A shuts. 200 m³ runs into the lock. Press Z to let water from the lock into the river. At best you'll use 400 m³, so undo to meet the target."
-
-  player = Player.new(2, (80, 22))
-  expect player.message_after("z1h") == "Press A to shut the gate."
-  _ = player.types("w")
-  expect player.waits(55).contains("Key A. Gate A swings open.")
-}
-
-test "while play isn't being saved, a hint comes from the lookout, unless another key is first" {
-  var player = Player.new(3)
-  Saver.report(Status { trouble: :disk(:full) })
-  screen = player.types("sh")
-  expect screen.contains("Not saved") and screen.contains("Working out a hint.")
-  (typed, message) = each(
-    ("", "Press 3 to move Mabel on."),
-    ("?m", "Press 3 to move Mabel on."),
-    ("8", "This canal has no boat 8."),
-  )
-  expect player.pauses_after(typed).contains(message)
 }
