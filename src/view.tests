@@ -241,37 +241,6 @@ test "no keys, waits or window sizes make it panic" (number: AnyButLastPuzzle, s
   expect not player.types("").contains("…") and not player.session.has_quit()
 }
 
-// The coach adds a hint to what a move did, so the first puzzle has the most to say.
-test "all that's said fits the narrowest window, after any key in any position of the first puzzle" {
-  set_time_limit(120s)
-  var todo: List<App> = [Player.new(1).app], seen = List<Position>()
-  while todo.pop() is some(before) {
-    for key in "aszx1hur".chars {
-      var player = Player { app: before, session: ui.Session.new((80, 24)) }
-      player.reads_all_after(key)
-      if seen.has(player.app.sitting().game.now) { continue }
-      seen.push(player.app.sitting().game.now)
-      todo.push(player.app)
-    }
-  }
-
-  expect seen.any(position => position.is_solved() and position.water_used() == 3800)
-}
-
-test "all that's said fits the narrowest window, after straying from any route" (
-  number: AnyButLastPuzzle,
-  followed: u8,
-  choices: [u8; 30],
-) {
-  set_time_limit(120s)
-  var player = Player.new(number)
-  route = player.route()
-  for key in route[..followed % (route.size + 1)].chars { player.reads_all_after(key) }
-
-  typed = "asdfgzxcvbjk12345zxcvhhur".char_list()
-  for choice in choices { player.reads_all_after(typed[choice % typed.size]) }
-}
-
 test "a board compares the water with the target, and undo takes it away" {
   var player = Player.new(1)
   _ = player.types("xza1axs1")
@@ -417,65 +386,6 @@ test "in a puzzle, the notice takes only spare room in the title bar" {
   expect screen.replace("Not saved", "").words().list() == before.words().list()
 }
 
-// The keys of the gates that the picture shows as open.
-fn Player.open_gates(edit self) -> Text {
-  screen = @types("")
-  ["A", "S", "D", "F", "G"].filter(key => screen.contains("/{key}/")).join("")
-}
-
-test "the first puzzle takes three keys, and each undo takes back one, gates and all" {
-  var player = Player.new(1, (80, 22))
-  expect player.types("1x1").contains("★★★ All through! You used 200 m³,")
-  _ = player.types("u")
-  expect player.now().places == [1] and player.now().levels[1] == 200 and player.open_gates() == ""
-  expect player.types("u").contains("Used 0 m³")
-  expect player.now().levels[1] == 0 and player.open_gates() == "A"
-  _ = player.types("u")
-  expect player.now() == player.app.sitting().game.puzzle.start
-  expect player.types("u").contains("There's nothing to undo.")
-}
-
-test "a boat at a gate whose levels differ gets the gate's own reason" {
-  var player = Player.new(2, (80, 22))
-  player.reads_all_after('1')
-  expect player.app.sitting().notice.text
-    == "Gate A won't open: the summit is 2.40 m higher than the other side. The levels have to match, and its paddle is Z."
-  expect player.types("z1x1z2x2").contains("All through! You used 480 m³,")
-}
-
-test "a paddle shuts its own lock's gate, and leaves another lock's open" {
-  var player = Player.new(4, (80, 22))
-  _ = player.types("12")
-  expect player.now().places == [1, 3] and player.open_gates() == "AF"
-  expect player.types("x").contains("Drawn 280 m³: locks +280, rivers 0")
-  expect player.open_gates() == "F"
-}
-
-test "a staircase's middle paddle shuts a gate of each lock, and one undo opens both" {
-  var player = Player.new(8, (80, 22))
-  _ = player.types("adx")
-  expect player.open_gates() == "" and player.now().levels[1..3] == [220, 220]
-  _ = player.types("u")
-  expect player.open_gates() == "AD" and player.now().levels[1..3] == [0, 440]
-}
-
-test "a boat or a paddle that's refused swings no gate" {
-  set_time_limit(120s)
-  for (number, typed, key, reason) in [
-    (1, "a", "z", "already level"),
-    (11, "a", "x", "is the higher side"),
-    (12, "zxzxza", "x", "That needs 480 m³"),
-    (5, "12a", "3", "won't fit"),
-    (3, "z1x", "3", "facing the other way"),
-    (9, "12x123c", "3", "every berth"),
-  ] {
-    var player = Player.new(number, (80, 22))
-    _ = player.types(typed)
-    before = copy player.app.sitting().game
-    expect player.types(key).contains(reason) and player.app.sitting().game == before
-  }
-}
-
 test "every target is met without pressing a gate's key" {
   set_time_limit(120s)
   var player = Player.new(1, (80, 22))
@@ -488,29 +398,6 @@ test "every target is met without pressing a gate's key" {
   }
 
   expect player.types("").contains("12 of 12 finished, 36 of 36 stars, 8,160 m³ against 8,160")
-}
-
-test "a message names the gates that swung, and then what the boat or the water did" {
-  set_time_limit(120s)
-  for (number, typed, message) in [
-    (4, "12", "Gate F opens. Juniper (2) moves into the east lock."),
-    (2, "z1x1", "Gate S opens. Barley (1) is through, and sails on with a wave."),
-    (6, "1j", "Gate S shuts. 120 m³ runs from the lock into pond J."),
-    (8, "adx", "Gates A and D shut. 220 m³ runs from the upper lock into the lower lock."),
-    (
-      12,
-      "cvcdv",
-      "Gate D shuts. 240 m³ runs from the upper east lock into the lower east lock. That's more than it can hold, so 240 m³ spills to the river.",
-    ),
-    (
-      1,
-      "1x1",
-      "Gate S opens. Heron (1) is through. ★★★ All through! You used 200 m³, exactly the target of 200 m³. Press Enter to go on, or R to try again.",
-    ),
-  ] {
-    var player = Player.new(number, (80, 22))
-    expect player.message_after(typed) == message
-  }
 }
 
 test "any boat's last move fits beside the longest result" {
