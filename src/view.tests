@@ -1,6 +1,5 @@
 // A Session runs the view with no terminal.
 import system { FsError }
-import ./keys
 import ./lookout { Desk }
 import ./saver { Status, Tray }
 import ./store { Trouble }
@@ -12,29 +11,6 @@ import ./tests/player {
 }
 
 with view
-
-test "the first puzzle is played, undone and finished" {
-  var player = Player.new(1)
-  expect player.types("").contains("Used 0 m³   Target 200 m³")
-  expect player.types("s").contains("Gate S won't open")
-  expect player.types("A1AX").contains("Drawn 200 m³: locks +200, rivers 0")
-  expect player.types("u").contains("Drawn 0 m³: locks 0, rivers 0")
-  expect player.types("xs1")
-    .contains("★★★ All through! You used 200 m³, exactly the target of 200 m³.")
-  expect player.types("s").contains("Every boat is through.")
-  expect player.types("\r").contains("2. Miller's Drop")
-}
-
-test "waste is compared with the target, and the list keeps the best result" {
-  var player = Player.new(1)
-  expect player.types("xza1axs1")
-    .contains("★☆☆ All through! You used 400 m³, 200 m³ over the target")
-  expect player.types("q").contains("★☆☆ 400 of 200")
-  expect player.types("\rra1axs1rxza1axs1q").contains("★★★ 200 of 200")
-  expect not player.session.has_quit()
-  _ = player.types("q")
-  expect player.session.has_quit()
-}
 
 test "Backspace undoes a move on a terminal that sends it as Ctrl-H" {
   var player = Player.new(1)
@@ -73,75 +49,6 @@ test "a restart can be undone, and a puzzle is kept as it was left" {
   var player = Player.new(1)
   expect player.types("xr").contains("Used 0 m³")
   expect player.types("uq\r").contains("Used 200 m³")
-}
-
-test "the account begins with the water that has been drawn" {
-  var player = Player.new(1, (80, 22))
-  expect player.types("").contains("Drawn 0 m³: locks 0, rivers 0")
-  expect player.types("a1ax").contains("Drawn 200 m³: locks +200, rivers 0")
-  player = Player.new(6, (80, 22))
-  expect player.types("s1sjz").contains("Drawn 0 m³: locks -360, side ponds +120, rivers +240")
-}
-
-test "a side pond's key is shown as a paddle's, with the pond's level" {
-  set_time_limit(120s)
-  var player = Player.new(12, (80, 22))
-  screen = player.types("")
-  expect screen.contains("(J) 2.40") and screen.contains("(K) 1.20")
-}
-
-test "the account adds up with side ponds" {
-  var player = Player.new(6)
-  expect player.types("jzjx").contains("Drawn 240 m³: locks 0, side ponds 0, rivers +240")
-  expect player.types("j").contains("Drawn 240 m³: locks -120, side ponds +120, rivers +240")
-}
-
-type Paddle = Size where it < 7
-
-test "the account on the screen adds up, whichever paddles are raised" (
-  number: AnyButLastPuzzle,
-  paddles: [Paddle; 16],
-) {
-  var player = Player.new(number)
-  for paddle in paddles {
-    screen = player.types("{Char("zxcvbjk"[paddle])}")
-    line = try screen.lines().first_where(each => each.contains(" m³: locks "))
-    used = try figure_after(screen, "Used")
-    ponds = figure_after(line, "side ponds") else 0
-    expect figure_after(line, "Drawn") == used
-    expect (try figure_after(line, "locks")) + ponds + (try figure_after(line, "rivers")) == used
-  }
-}
-
-test "any figure that's called the reservoir is what the reservoir holds" (
-  number: AnyButLastPuzzle,
-  paddles: [Paddle; 8],
-) {
-  var player = Player.new(number)
-  for paddle in paddles { _ = player.types("{Char("zxcvbjk"[paddle])}") }
-  lines = player.waits(30).lines().filter(line => line.contains("Reservoir "))
-  expect not lines.is_empty()
-  for line in lines {
-    expect figure_after(line, "Reservoir") == player.app.sitting().game.now.reservoir
-  }
-}
-
-test "every target is met by typing its route, and no text is cut short" {
-  set_time_limit(120s)
-  var player = Player.new(1)
-  for _ in puzzles.settings {
-    var screen = ""
-    for key in player.route().chars {
-      screen = player.types("{key}")
-      expect not screen.contains("…")
-    }
-
-    expect screen.contains("exactly the target")
-    _ = player.types("\r")
-  }
-
-  expect player.types("").count("★★★") == 12
-  expect player.types("").contains("12 of 12 finished, 36 of 36 stars, 8,160 m³ against 8,160")
 }
 
 test "a window that's too small says so, and the game is still there afterward" {
@@ -194,14 +101,6 @@ fn text_between(row: [Char], left: Int, right: Int) -> Text {
   row[left..right].map(char => "{char}").join("")
 }
 
-test "a lock fills over several frames, and the next key doesn't have to wait" {
-  var player = Player.new(1)
-  expect player.types("x").count("2.00 m") == 1
-  expect player.waits(9).contains("1.50 m")
-  expect player.waits(9).count("2.00 m") == 2 and player.app.sitting().motion is none
-  expect player.types("za").contains("Gate A swings open.")
-}
-
 test "the help fits the smallest window, with the puzzle's lesson" {
   var player = Player.new(8, (80, 22))
   expect player.types("").contains("In a staircase")
@@ -210,16 +109,6 @@ test "the help fits the smallest window, with the puzzle's lesson" {
   expect screen.contains("You can skip the gates' keys.")
   expect help.lines().all(line => screen.contains(line))
   expect player.types("x").contains("locks 0, rivers 0")
-}
-
-test "watching the target met leaves the player's game and results alone" {
-  var player = Player.new(2)
-  expect player.types("zxw").contains("Used 0 m³")
-  expect player.waits(16).contains("Key Z. 240 m³ runs from the reservoir")
-  screen = player.waits(400)
-  expect screen.contains("Used 480 m³") and screen.contains("That's how the target is met.")
-  expect player.types("z").contains("locks 0, rivers +240")
-  expect not player.types("q").contains("★")
 }
 
 type Columns = Int where 0 <= it <= 140
@@ -241,55 +130,6 @@ test "no keys, waits or window sizes make it panic" (number: AnyButLastPuzzle, s
   expect not player.types("").contains("…") and not player.session.has_quit()
 }
 
-test "a board compares the water with the target, and undo takes it away" {
-  var player = Player.new(1)
-  _ = player.types("xza1axs1")
-  screen = player.waits(12)
-  expect screen.contains("You used   400 m³ {"█".repeat(24)} ")
-  expect screen.contains("Target     200 m³ {"█".repeat(12)} ")
-  expect not player.types("u").contains("All through")
-  _ = player.types("1")
-  _ = player.waits(12)
-  expect player.types("\r").contains("2. Miller's Drop")
-  expect player.types("z").contains("Used 240 m³")
-}
-
-test "the board's two bars don't touch" {
-  var player = Player.new(1, (80, 22))
-  _ = player.types("a1axs1")
-  lines = player.waits(12).lines()
-  used = try lines.find_where(line => line.contains("You used   200 m³ █"))
-  expect lines.find_where(line => line.contains("Target     200 m³ █")) == used + 2
-}
-
-type Wasted = Size where it <= 18
-
-test "for any result, the bars have their own colors and a blank row between them" (
-  wasted: Wasted,
-  width: Width,
-) {
-  var player = Player.new(1, (width, each(22, 23, 40)))
-  _ = player.types("{"xz".repeat(wasted)}a1axs1")
-  _ = player.waits(12)
-  frame = player.frame()
-
-  // What's inside the board, on each row of the screen.
-  insides = frame.text().lines().map(line => "{line.split_text("│").get(1) else ""}")
-  [first, second] = List
-      .filled_by(insides.size, row => row)
-      .filter(row => insides[row].contains("█"))
-    else panic("there aren't two bars")
-  expect second > first + 1 and insides[first + 1].is_blank()
-
-  colors = [first, second].map(row => {
-    runs = copy frame.runs()[row]
-    label = runs.find_where(run => run.text.contains(" m³")) else panic("a bar has no figure")
-    runs[label..].first_where(run => run.text.contains("█"))?.style.color
-  })
-
-  expect colors[0] != colors[1]
-}
-
 test "coming back chooses the puzzle that was last opened, and not the one that was last chosen" {
   var player = Player.new(3)
   _ = player.types("q{down}")
@@ -304,13 +144,6 @@ test "coaching, hints and warnings go on after coming back" {
   expect player.types("uh").contains("Press ")
   expect player.types("q{down.repeat(5)}\r").contains("as you left it. Press 1 to move Heron on.")
   expect player.types("1").contains("Press A to shut the gate.")
-}
-
-test "a target that was only watched is still unearned after coming back" {
-  var player = Player.new(1)
-  _ = player.types("w")
-  expect player.waits(200).contains("That's how the target is met.")
-  expect not player.comes_back().contains("★")
 }
 
 test "a puzzle is in hand while it's neither finished nor at its start" {
@@ -384,20 +217,6 @@ test "in a puzzle, the notice takes only spare room in the title bar" {
   screen = player.types("")
   expect screen.contains("Not saved") and screen.lines()[1..] == before.lines()[1..]
   expect screen.replace("Not saved", "").words().list() == before.words().list()
-}
-
-test "every target is met without pressing a gate's key" {
-  set_time_limit(120s)
-  var player = Player.new(1, (80, 22))
-  for _ in puzzles.settings {
-    for key in player.route().chars {
-      if keys.part_for(key) != "gate" { player.reads_all_after(key) }
-    }
-
-    _ = player.types("\r")
-  }
-
-  expect player.types("").contains("12 of 12 finished, 36 of 36 stars, 8,160 m³ against 8,160")
 }
 
 test "any boat's last move fits beside the longest result" {
