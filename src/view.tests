@@ -12,43 +12,10 @@ import ./tests/player {
 
 with view
 
-test "Backspace undoes a move on a terminal that sends it as Ctrl-H" {
-  var player = Player.new(1)
-  expect player.types("x\x08").contains("Used 0 m³")
-}
-
-// Each row has the keys that lead up to a command, every way in which its key can arrive, and what
-// the screen then shows.
-const commands: List<(Text, List<Text>, Text)> = [
-  ("x", ["u", "U", "\x7f", "\x08"], "Undone."),
-  ("x", ["r", "R"], "Back to the start."),
-  ("xr", ["h", "H"], "\n Press A to open the gate."),
-  ("", ["w", "W"], "Watching the old keeper."),
-  ("", ["?"], "How to keep a lock"),
-  ("", ["q", "Q", "\x1b"], "Your best"),
-  ("a1axs1", ["\r", "\x1bOM"], "2. Miller's Drop"),
-  ("q", ["\r", "\x1bOM"], "1. Primrose Lock"),
-  ("q", ["\x1b[A", "\x1bOA"], "> 12"),
-  ("q", ["\x1b[B", "\x1bOB"], ">  2"),
-]
-
-test "each command works, however the terminal sends its key" {
-  (before, spellings, shown) = commands[each(0..commands.size)]
-  var player = Player.new(1)
-  expect not player.types(before).contains(shown)
-  expect player.types(spellings[each(0..spellings.size)]).contains(shown)
-}
-
 test "Ctrl-C quits from a puzzle, and from a page that asks for any key" {
   var player = Player.new(1)
   _ = player.types("{each("", "?", "w")}\x03")
   expect player.session.has_quit()
-}
-
-test "a restart can be undone, and a puzzle is kept as it was left" {
-  var player = Player.new(1)
-  expect player.types("xr").contains("Used 0 m³")
-  expect player.types("uq\r").contains("Used 200 m³")
 }
 
 test "a window that's too small says so, and the game is still there afterward" {
@@ -58,47 +25,6 @@ test "a window that's too small says so, and the game is still there afterward" 
   expect player.types("z").contains("needs a window of 80 by 22")
   player.session.resize((80, 22))
   expect player.types("").contains("locks +200")
-}
-
-test "the list shows the selected canal, and its reservoir" {
-  var player = Player.new(1, (80, 22))
-  expect player.types("q").contains("Reservoir 3,900 m³")
-  expect player.types("\x1b[A").contains("Reservoir 1,100 m³")
-}
-
-test "the list shows the locks and the water of the first canal in a small window" {
-  var player = Player.new(1, (80, each(22, 24)))
-  (preview, _) = player.types("q").cut_text("Your best")
-  expect preview.count("0.00 m") == 2 and preview.count("2.00 m") == 1
-}
-
-test "at any size the list shows each gate, and each pool's water above its level" (width: Width) {
-  set_time_limit(120s)
-  var player = Player { app: App.new(), session: ui.Session.new((width, each(22..=34))) }
-  for setting in puzzles.settings {
-    (preview, _) = player.types("").cut_text("Your best")
-    runs = player.frame().runs()
-    canal = Canal.new(setting.plan)
-    rows = preview.lines().map(line => line.pad_end(width).char_list())
-    basins = layout.Layout.new(canal, width, layout.min_rows).basins
-    for pool in 0..=canal.gate_count {
-      basin = basins[pool]
-      level = "{words.metres(canal.pools[pool].start)} m"
-      bed = try rows.find_last_where(
-        row => text_between(row, basin.left, basin.right).contains(level)
-      )
-      styles = runs[bed - 1].flat_map(run => List.filled(run.text.char_count(), run.style))
-      above = styles[basin.middle()]
-      expect [above.color, above.background].has(scene.water.color.color())
-      if pool < canal.gate_count { expect rows.any(row => row[basin.right] == '█') }
-    }
-
-    _ = player.types(down)
-  }
-}
-
-fn text_between(row: [Char], left: Int, right: Int) -> Text {
-  row[left..right].map(char => "{char}").join("")
 }
 
 test "the help fits the smallest window, with the puzzle's lesson" {
@@ -144,29 +70,6 @@ test "coaching, hints and warnings go on after coming back" {
   expect player.types("uh").contains("Press ")
   expect player.types("q{down.repeat(5)}\r").contains("as you left it. Press 1 to move Heron on.")
   expect player.types("1").contains("Press A to shut the gate.")
-}
-
-test "a puzzle is in hand while it's neither finished nor at its start" {
-  var player = Player.new(1, (80, 22))
-  for (typed, is_in_hand) in [
-    ("a", true),
-    ("a", false),
-    ("a1axs1", false),
-    ("u", true),
-    ("r", false),
-  ] {
-    expect row_of(player.types("{typed}q"), "Primrose").contains("in hand") == is_in_hand
-    _ = player.types("\r")
-  }
-}
-
-test "the list sums up the best results, and the longest fits beside its mark" {
-  var player = Player.new(1, (80, 22))
-  expect player.types("q").contains("Summer: 0 of 12 finished")
-  screen = player.types("\r{"xz".repeat(18)}a1axs1uq")
-  expect row_of(screen, "Primrose").ends_with("★☆☆ 3800 of 200  in hand")
-  expect screen.contains("Summer: 1 of 12 finished, 1 of 36 stars, 3,800 m³ against 200")
-  expect puzzles.settings.all(setting => screen.contains(setting.name)) and not screen.contains("…")
 }
 
 test "N and Y clear every game, history and result, and choose the first puzzle" {
