@@ -1,67 +1,13 @@
 // These tests run the real main, again and again, on a simulated machine with a disk of its own.
 import codec
-import extra/tui
 import server/scenarios {
-  HostProcess, becomes_true, power_loss, read_file, read_file_bytes, remove_file, set_disk_fault,
-  start_command, wait, write_file,
+  power_loss, read_file, read_file_bytes, remove_file, set_disk_fault, start_command, wait,
+  write_file,
 }
-import ./main
-import ./summer
-import ./tests/fixtures { app_after }
-
-const down = "\x1b[B"
-const save_path = "state/canal/summer"
-
-fn on_machine(story: fn()) {
-  scenarios.run(main.main, autostart: false, settings: ["XDG_STATE_HOME=state"], story)
-}
-
-type Window { process: HostProcess }
-
-// Starts the program at 80 by 22, and waits for the list.
-fn Window.new() -> Window {
-  window = Window { process: start_command("", has_terminal: true) }
-  window.process.resize(80, 22)
-  window.shows("", "Your best")
-  window
-}
-
-fn Window.screen(self) -> Text {
-  var pane = tui.Pane.new(80, 22, 0)
-  _ = pane.push(@process.terminal_output().bytes)
-  pane.frame(0).text()
-}
-
-// Types the keys, and waits for the screen to show the text.
-fn Window.shows(self, keys: Str, text: Str) {
-  @process.type_text(keys)
-  _ = becomes_true(2s, () => @screen().contains(text))
-  expect @screen().contains(text)
-}
-
-fn Window.row(self, name: Str) -> Text {
-  @screen().lines().first_where(line => line.contains(name)) else panic("{name} isn't listed")
-}
-
-// The list has to be showing.
-fn Window.quits(self) {
-  @process.type_text("q")
-  expect @process.wait_for_exit(2s) == 0
-}
-
-fn Window.comes_back(edit self) {
-  @quits()
-  self = Window.new()
-}
-
-const after_two = "Summer: 2 of 12 finished, 5 of 36 stars, 920 m³ against 680"
-
-fn window_after_two_puzzles() -> Window {
-  var window = Window.new()
-  window.shows("", "Summer: 0 of 12 finished")
-  window.shows("\ra1axs1\rzxza1axs1sza2axs2q", after_two)
-  window.comes_back()
-  window
+import /src/summer
+import ./tests/fixtures { down }
+import ./tests/machine {
+  Window, after_two, on_machine, other_save_complaint, save_path, window_after_two_puzzles,
 }
 
 test "results, games and their histories are there after coming back" with scenarios {
@@ -125,27 +71,6 @@ test "a save from before moves swung gates has the same games, undo steps and re
       window.shows("u", "There's nothing to undo.")
       window.shows("q", "★★★ 200 of 200")
     }
-  })
-}
-
-test "however the player quits, the last key is saved" with scenarios {
-  on_machine(() => {
-    var window = Window.new()
-    set_disk_fault(:slow(300ms))
-    window.shows("{down}\rz", "Used 240 m³")
-    match each("q", "ctrl-c", "term", "hup") {
-      "q" => window.process.type_text("qq")
-      "ctrl-c" => window.process.type_text("\x03")
-      "term" => window.process.signal(:term)
-      else => window.process.signal(:hup)
-    }
-
-    // A signal that comes during the last save doesn't stop it.
-    wait(250ms)
-    window.process.signal(:hup)
-    expect window.process.wait_for_exit(10s) is not none
-    set_disk_fault(:ok)
-    Window.new().shows("\r", "Used 240 m³")
   })
 }
 
@@ -218,35 +143,6 @@ test "damaged saves are set aside, and stay there even after N and Y" with scena
   })
 }
 
-test "with a file in the folder's place, play goes on and quitting says that it's lost"
-    with scenarios {
-  on_machine(() => {
-    write_file("state", "plain")
-    window = Window.new()
-    window.shows("", "Not saved  the place for the save is not a folder")
-    window.shows("{down}\rz", "Used 240 m³")
-    window.shows("", "Not saved")
-    match each("q", "ctrl-c", "term") {
-      "q" => window.process.type_text("qq")
-      "ctrl-c" => window.process.type_text("\x03")
-      else => window.process.signal(:term)
-    }
-
-    expect window.process.wait_for_exit(2s) == 1 and read_file("state") == "plain"
-    expect window.process.terminal_output()
-      .contains("canal: your latest play was not saved: the place")
-  })
-}
-
-test "quitting with nothing changed is no failure, even if nothing can be saved" with scenarios {
-  on_machine(() => {
-    write_file("state", "plain")
-    window = Window.new()
-    window.shows(down, ">  2")
-    window.quits()
-  })
-}
-
 test "once the folder can be made, the next change or quitting saves everything" with scenarios {
   on_machine(() => {
     write_file("state", "plain")
@@ -299,12 +195,11 @@ test "keys don't wait for a disk that has hung, and the player is told" with sce
   })
 }
 
-const the_words = "canal: your latest play was not saved: it would replace a save that wasn't read"
-
 // The list has to be showing.
 fn Window.quits_unsaved(self) {
   @process.type_text("q")
-  expect @process.wait_for_exit(2s) == 1 and @process.terminal_output().contains(the_words)
+  expect @process.wait_for_exit(2s) == 1
+    and @process.terminal_output().contains(other_save_complaint)
 }
 
 // Returns what the save holds once the latest change has had its second.
@@ -351,113 +246,6 @@ test "a backup that this run wrote is left alone, until it's removed" with scena
       window.comes_back()
       window.shows("", "★★★ 200 of 200")
     }
-  })
-}
-
-// The ways to quit, each with the exit code that a shell would report for it.
-table Way | code: Int {
-  q       | 0
-  ctrl_c  | 130
-  term    | 143
-  hang_up | 129
-}
-
-// A puzzle has to be showing. Returns the exit code.
-fn Window.leaves(self, way: Way) -> Int? {
-  match way {
-    :q => @process.type_text("qq")
-    :ctrl_c => @process.type_text("\x03")
-    :term => @process.signal(:term)
-    :hang_up => @process.signal(:hup)
-  }
-
-  @process.wait_for_exit(40s)
-}
-
-fn Window.has_complained(self) -> Bool { @process.terminal_output().contains("canal: ") }
-
-fn window_after_first_puzzle() -> Window {
-  window = Window.new()
-  window.shows("\r1x1", "All through!")
-  wait(1s)
-  window
-}
-
-test "quitting writes a save again that has been removed or damaged" with scenarios {
-  on_machine(() => {
-    window = window_after_first_puzzle()
-    (way, is_damaged) = (each(Way.all), each(false, true))
-    if is_damaged { write_file(save_path, "rubbish") } else { remove_file(save_path) }
-    expect window.leaves(way) == way.code and not window.has_complained()
-    expect read_file("state/canal/damaged-1") == if is_damaged { "rubbish" } else { none }
-    Window.new().shows("", "★★★ 200 of 200")
-  })
-}
-
-test "quitting leaves another sound save alone, and says so if anything was played" with scenarios {
-  on_machine(() => {
-    var window = window_after_first_puzzle()
-    (way, other) = (each(Way.all), app_after(2, "z").summer().encode())
-    write_file(save_path, other)
-    expect window.leaves(way) == 1 and window.process.terminal_output().contains(the_words)
-    expect read_file_bytes(save_path) == other
-
-    window = Window.new()
-    wait(1s)
-    third = app_after(3, "z").summer().encode()
-    write_file(save_path, third)
-    window.quits()
-    expect not window.has_complained() and read_file_bytes(save_path) == third
-  })
-}
-
-test "quitting needs no room on the disk if the save is as the game left it" with scenarios {
-  on_machine(() => {
-    window = window_after_first_puzzle()
-    set_disk_fault(:full, optional: true)
-    expect window.leaves(:q) == 0 and not window.has_complained()
-  })
-}
-
-type Mishap = removed | damaged | replaced | disk_fills | disk_clears
-type Event = key(u8) | pause | mishap(Mishap)
-
-fn suffer(mishap: Mishap) {
-  match mishap {
-    :removed => if read_file_bytes(save_path) is not none { remove_file(save_path) }
-    :damaged => write_file(save_path, "rubbish")
-    :replaced => write_file(save_path, app_after(3, "z").summer().encode())
-    :disk_fills => set_disk_fault(:full, optional: true)
-    :disk_clears => set_disk_fault(:ok)
-  }
-}
-
-test "whatever has happened to the save, quitting keeps all that was played or says that it can't" (
-  events: [Event; 6],
-  way: Way,
-) with scenarios {
-  on_machine(() => {
-    window = Window.new()
-    window.shows("{down}\r", "Target 480")
-    var typed = ""
-    for event in events {
-      match event {
-        :key(choice) => {
-          key = "{Char("z1x2as"[choice % 6])}"
-          window.process.type_text(key)
-          typed.add(key)
-        }
-        :pause => wait(200ms)
-        :mishap(mishap) => suffer(mishap)
-      }
-
-      wait(10ms)
-    }
-
-    code = window.leaves(way)
-    is_kept = read_file_bytes(save_path) == app_after(2, typed).summer().encode()
-    expect code == if is_kept { way.code } else { 1 }
-    expect window.process.terminal_output().contains("your latest play was not saved") != is_kept
   })
 }
 

@@ -12,12 +12,6 @@ import ./tests/player {
 
 with view
 
-test "Ctrl-C quits from a puzzle, and from a page that asks for any key" {
-  var player = Player.new(1)
-  _ = player.types("{each("", "?", "w")}\x03")
-  expect player.session.has_quit()
-}
-
 test "a window that's too small says so, and the game is still there afterward" {
   var player = Player.new(1)
   _ = player.types("x")
