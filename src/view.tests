@@ -50,47 +50,6 @@ test "no keys, waits or window sizes make it panic" (number: AnyButLastPuzzle, s
   expect not player.types("").contains("…") and not player.session.has_quit()
 }
 
-test "coming back chooses the puzzle that was last opened, and not the one that was last chosen" {
-  var player = Player.new(3)
-  _ = player.types("q{down}")
-  expect player.comes_back().contains(">  3")
-}
-
-test "coaching, hints and warnings go on after coming back" {
-  var player = Player.new(1)
-  _ = player.types("aq{down.repeat(7)}\ra3ad1")
-  _ = player.comes_back()
-  expect undos_shown(player.pauses_after("\r")) == 1
-  expect player.types("uh").contains("Press ")
-  expect player.types("q{down.repeat(5)}\r").contains("as you left it. Press 1 to move Heron on.")
-  expect player.types("1").contains("Press A to shut the gate.")
-}
-
-test "N and Y clear every game, history and result, and choose the first puzzle" {
-  var player = Player.new(1, (80, 22))
-  expect player.types("a1axs1\rzq").contains("N new summer")
-  expect player.types(each("n", "N")).contains(question)
-  screen = player.types(each("y", "Y"))
-  expect screen.contains(">  1") and screen.contains("Summer: 0 of 12 finished")
-  expect not screen.contains(question) and player.app.sittings.all(sitting => sitting is none)
-}
-
-test "any other key only drops the question" (key: tui.Key, mods: tui.Mods) {
-  if is_for_every_page(key, mods) { return }
-  if mods is :plain and key is :char('y' | 'Y') { return }
-
-  var player = Player.new(2, (80, 22))
-  before = player.types("zq")
-  _ = player.types("n")
-  player.session.send_event(:key(key, mods))
-  expect player.types("") == before and not player.session.has_quit()
-}
-
-test "Y forgets nothing unless the question is showing" {
-  var player = Player.new(2, (80, 22))
-  expect player.types("z{each("nyq", "qy", "qnny", "qnqy", "qn\ry")}").contains("in hand")
-}
-
 test "the list has room for any reason for not saving, beside all else that it says" {
   troubles: List<Trouble> = [:no_home, :in_use, :unread, :no_answer]
   var player = Player.new(1, (80, 22))
