@@ -1,14 +1,6 @@
-// A Session runs the view with no terminal.
-import system { FsError }
-import ./lookout { Desk }
-import ./saver { Status, Tray }
-import ./store { Trouble }
-import ./summer { Summer }
-import ./tests/fixtures { AnyButLastPuzzle, SmallPuzzle, down, press_keys, sitting_of }
-import ./tests/player {
-  Player, Width, answer_question, figure_after, is_for_every_page, message_on, question, row_of,
-  undos_shown,
-}
+// How the pages fit the window. What they do is tested by subject, in tests/.
+import ./tests/fixtures { AnyButLastPuzzle, press_keys, sitting_of }
+import ./tests/player { Player, message_on }
 
 with view
 
@@ -48,31 +40,6 @@ test "no keys, waits or window sizes make it panic" (number: AnyButLastPuzzle, s
 
   player.session.resize((80, 24))
   expect not player.types("").contains("…") and not player.session.has_quit()
-}
-
-test "the list has room for any reason for not saving, beside all else that it says" {
-  troubles: List<Trouble> = [:no_home, :in_use, :unread, :no_answer]
-  var player = Player.new(1, (80, 22))
-  before = player.types("a1axs1uq")
-  for trouble in troubles + FsError.all.map(reason => Trouble.disk(reason)) {
-    Saver.report(Status { trouble, has_set_aside: true })
-    screen = player.types("")
-    expect screen.starts_with(" Over the Canal Summit ") and not screen.contains("…")
-    expect screen.contains("Not saved  {trouble.reason()}")
-    expect screen.replace(words.set_aside, " ".repeat(words.set_aside.size)).lines()[1..]
-      == before.lines()[1..]
-    expect screen.contains("A damaged save was set aside.")
-  }
-}
-
-test "in a puzzle, the notice takes only spare room in the title bar" {
-  set_time_limit(120s)
-  var player = Player.new(each(1..=12), (80, 22))
-  before = player.types("{"xz".repeat(10)}{each("", "?", "w")}")
-  Saver.report(Status { trouble: :disk(:full) })
-  screen = player.types("")
-  expect screen.contains("Not saved") and screen.lines()[1..] == before.lines()[1..]
-  expect screen.replace("Not saved", "").words().list() == before.words().list()
 }
 
 test "any boat's last move fits beside the longest result" {

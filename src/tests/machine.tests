@@ -1,6 +1,6 @@
 // A Window runs the real main, again and again, on a simulated machine with a disk of its own.
 import extra/tui
-import server/scenarios { HostProcess, becomes_true, start_command }
+import server/scenarios { HostProcess, becomes_true, start_command, wait }
 import /src/main
 
 pub const save_path = "state/canal/summer"
@@ -85,4 +85,18 @@ pub fn window_after_two_puzzles() -> Window {
   window.shows("\ra1axs1\rzxza1axs1sza2axs2q", after_two)
   window.comes_back()
   window
+}
+
+// Presses Ctrl-Z, and returns as the game gives the terminal up. The simulated machine then resumes
+// it by itself, so this is the time to look at what a kill would leave.
+pub fn Window.suspends(self) {
+  leaves_the_screen = "\x1b[?1049l"
+  before = @process.terminal_output().count(leaves_the_screen)
+  @process.type_text("\x1a")
+  for _ in 0..=200 {
+    if @process.terminal_output().count(leaves_the_screen) > before { return }
+    wait(5ms)
+  }
+
+  panic("it took over a second to suspend")
 }
