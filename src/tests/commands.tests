@@ -1,5 +1,7 @@
 // The keys that aren't moves, however they arrive.
+import server/scenarios
 import /src/view
+import ./machine { after_z, on_machine, window_after_z }
 import ./player { Player }
 
 with view
@@ -35,4 +37,15 @@ test "a restart can be undone, and a puzzle is kept as it was left" {
   var player = Player.new(1)
   expect player.types("xr").contains("Used 0 m³")
   expect player.types("uq\r").contains("Used 200 m³")
+}
+
+test "Alt and a key count as Esc and then that key" with scenarios {
+  on_machine(() => {
+    window = window_after_z()
+    window.shows("\x1bx", "Your best")
+    expect window.row("Miller").ends_with("in hand")
+    window.shows("\r", after_z)
+    window.process.type_text("\x1bq")
+    expect window.process.wait_for_exit(2s) == 0
+  })
 }

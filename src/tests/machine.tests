@@ -2,6 +2,7 @@
 import extra/tui
 import server/scenarios { HostProcess, becomes_true, start_command, wait }
 import /src/main
+import ./fixtures { down }
 
 pub const save_path = "state/canal/summer"
 
@@ -9,18 +10,18 @@ pub fn on_machine(story: fn()) {
   scenarios.run(main.main, autostart: false, settings: ["XDG_STATE_HOME=state"], story)
 }
 
-pub data Window { process: HostProcess }
+pub data Window { process: HostProcess, rows: Size }
 
-// Starts the program at 80 by 22, and waits for the list.
-pub fn Window.new() -> Window {
-  window = Window { process: start_command("", has_terminal: true) }
-  window.process.resize(80, 22)
+// Starts the program in a window of 80 columns, and waits for the list.
+pub fn Window.new(rows: Size = 22) -> Window {
+  window = Window { process: start_command("", has_terminal: true), rows }
+  window.process.resize(80, rows)
   window.shows("", "Your best")
   window
 }
 
 pub fn Window.screen(self) -> Text {
-  var pane = tui.Pane.new(80, 22, 0)
+  var pane = tui.Pane.new(80, @rows, 0)
   _ = pane.push(@process.terminal_output().bytes)
   pane.frame(0).text()
 }
@@ -46,7 +47,7 @@ pub fn Window.quits(self) {
 
 pub fn Window.comes_back(edit self) {
   @quits()
-  self = Window.new()
+  self = Window.new(@rows)
 }
 
 // The ways to quit, each with the exit code that a shell would report for it.
@@ -87,16 +88,27 @@ pub fn window_after_two_puzzles() -> Window {
   window
 }
 
+// How often the game has given the terminal up, by suspending or by ending.
+pub fn Window.times_left(self) -> Size { @process.terminal_output().count("\x1b[?1049l") }
+
 // Presses Ctrl-Z, and returns as the game gives the terminal up. The simulated machine then resumes
 // it by itself, so this is the time to look at what a kill would leave.
 pub fn Window.suspends(self) {
-  leaves_the_screen = "\x1b[?1049l"
-  before = @process.terminal_output().count(leaves_the_screen)
+  before = @times_left()
   @process.type_text("\x1a")
   for _ in 0..=200 {
-    if @process.terminal_output().count(leaves_the_screen) > before { return }
+    if @times_left() > before { return }
     wait(5ms)
   }
 
   panic("it took over a second to suspend")
+}
+
+pub const after_z = "Drawn 240 m³: locks +240, rivers 0"
+
+// The second puzzle at 80 by 24, after Z.
+pub fn window_after_z() -> Window {
+  window = Window.new(rows: 24)
+  window.shows("{down}\rz", after_z)
+  window
 }

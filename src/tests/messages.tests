@@ -1,6 +1,8 @@
 // What the two rows under the picture say, and that it all fits.
 import extra/term_ui as ui
+import extra/tui
 import /src/app { App }
+import /src/puzzles
 import /src/rules { Position }
 import /src/view
 import ./fixtures { AnyButLastPuzzle }
@@ -60,4 +62,49 @@ test "all that's said fits the narrowest window, after straying from any route" 
 
   typed = "asdfgzxcvbjk12345zxcvhhur".char_list()
   for choice in choices { player.reads_all_after(typed[choice % typed.size]) }
+}
+
+const met_target = "★★★ All through! You used 200 m³, exactly the target of 200 m³. Press Enter to go on, or R to try again."
+
+test "a finishing move that swung a gate stays before the result, until there's other news" {
+  with_last_move = "Gate S opens. Heron (1) is through. {met_target}"
+  var player = Player.new(1)
+  for typed in ["1x1", "q\r", "\t"] { expect player.message_after(typed) == with_last_move }
+  expect player.message_after("h") == met_target and player.message_after("u1") == with_last_move
+
+  _ = player.comes_back()
+  expect player.message_after("\r") == met_target and player.message_after("r1xs1") == met_target
+}
+
+test "the lesson is the first message if there's no room for it above the picture" {
+  lesson = puzzles.settings[1].lesson
+  var player = Player.new(2, (80, 23))
+  expect player.message_after("") == lesson
+  expect not player.types("z").contains("Two boats are going down")
+
+  player = Player.new(2, (80, 24))
+  expect player.message_after("")
+    == "A [letter] swings a gate, a (letter) raises a paddle, and a number moves a boat."
+  for typed in ["", "z"] {
+    rows = player.types(typed).lines().map(line => "{line.trim()}")
+    expect rows[1..3].join(" ") == lesson
+  }
+}
+
+test "each kind of message has its own look" {
+  refusal = tui.Style { color: :red, bold: true }
+  finish = tui.Style { color: :green, bold: true }
+  for (typed, start, style) in [
+    ("", "Take Heron", tui.Style { italic: true }),
+    ("a", "Gate A swings", tui.Style {}),
+    ("h", "Press A", tui.Style { color: :yellow }),
+    ("s", "Gate S won't", refusal),
+    ("1x1", "Gate S opens", finish),
+    ("1x1h", "★★★", finish),
+    ("1x1s", "Every boat is through.", refusal),
+  ] {
+    var player = Player.new(1, (80, 22))
+    _ = player.types(typed)
+    expect player.frame().runs()[19].any(run => run.text.contains(start) and run.style == style)
+  }
 }

@@ -2,7 +2,9 @@
 import server/scenarios { read_file, read_file_bytes, remove_file, wait, write_file }
 import /src/main
 import ./fixtures { down }
-import ./machine { Window, on_machine, other_save_complaint, save_path, window_after_two_puzzles }
+import ./machine {
+  Window, after_z, on_machine, other_save_complaint, save_path, window_after_two_puzzles,
+}
 
 test "damaged saves are set aside, and stay there even after N and Y" with scenarios {
   on_machine(() => {
@@ -83,5 +85,23 @@ test "a backup that this run wrote is left alone, until it's removed" with scena
       window.comes_back()
       window.shows("", "★★★ 200 of 200")
     }
+  })
+}
+
+test "a folder in the save's place is left alone" with scenarios {
+  on_machine(() => {
+    scenarios.main_host().edit_disk(disk => { disk.folders[save_path] = true })
+    window = Window.new(rows: 24)
+    window.shows("", "Not saved  the save is not an ordinary file")
+    window.shows("{down}\rz", after_z)
+    expect window.leaves(:q) == 1
+    expect window.process.terminal_output()
+      .contains("canal: your latest play was not saved: the save is not an ordinary file")
+    expect scenarios.main_host().edit_disk(disk => {
+      disk.is_folder(save_path)
+        and not (disk.files.keys() + disk.folders.keys()).any(
+          path => path.contains("{save_path}/") or path.contains("damaged")
+        )
+    })
   })
 }

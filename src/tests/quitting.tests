@@ -5,7 +5,9 @@ import server/scenarios {
 import /src/main
 import /src/view
 import ./fixtures { app_after, down }
-import ./machine { Way, Window, on_machine, other_save_complaint, save_path }
+import ./machine {
+  Way, Window, after_z, on_machine, other_save_complaint, save_path, window_after_z,
+}
 import ./player { Player }
 
 test "q quits, and the terminal is put back" with main {
@@ -160,5 +162,22 @@ test "whatever has happened to the save, quitting keeps all that was played or s
     is_kept = read_file_bytes(save_path) == app_after(2, typed).summer().encode()
     expect code == if is_kept { way.code } else { 1 }
     expect window.process.terminal_output().contains("your latest play was not saved") != is_kept
+  })
+}
+
+test "in a window that's too small, Q quits and no other key does anything" with scenarios {
+  on_machine(() => {
+    var window = window_after_z()
+    window.process.resize(79, 24)
+    window.shows("", "79 by 24")
+    expect window.screen().words().list().join(" ")
+      == "The canal needs a window of 80 by 22, and this one is 79 by 24. Make it larger, or press Q to quit."
+    window.process.type_text("xuq")
+    expect window.process.wait_for_exit(2s) == 0 and not window.has_complained()
+
+    window = Window.new(rows: 24)
+    window.shows("\r", after_z)
+    window.shows("u", "Undone.")
+    window.shows("u", "There's nothing to undo.")
   })
 }

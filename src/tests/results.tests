@@ -2,7 +2,8 @@
 import /src/keys
 import /src/puzzles
 import /src/view
-import ./player { Player, Width }
+import ./fixtures { down }
+import ./player { Player, Width, row_of }
 
 with view
 
@@ -125,4 +126,17 @@ test "a target that was only watched is still unearned after coming back" {
   _ = player.types("w")
   expect player.waits(200).contains("That's how the target is met.")
   expect not player.comes_back().contains("★")
+}
+
+test "it rains after the last puzzle alone, and Enter then goes to the list" {
+  set_time_limit(120s)
+  var player = Player.new(12)
+  _ = player.types("3cv3b4c3v3jkz312kj4x1c4122v12b124z4")
+  expect player.waits(12).contains("That night, at last, it rains.")
+  expect row_of(player.types("\r"), "Last Water").starts_with("> 12")
+  expect row_of(player.types(down), "Primrose").starts_with(">  1")
+
+  _ = player.types("\r1x1")
+  screen = player.waits(12)
+  expect screen.contains("You used   200 m³ █") and not screen.contains("rain")
 }
