@@ -115,7 +115,7 @@ pub fn Sitting.press(edit self, key: Char) {
   claim if not old @is_coached { Outlook.of never called }
 
   if keys.move_for(@game.now.canal.value, key) is some(move) {
-    @play(move)
+    @take_turn(move)
   } else if keys.part_for(key) is some(part) {
     @say(:refusal, "This canal has no {part} {key.upper_ascii()}.")
   } else {
@@ -136,15 +136,15 @@ spec fn after_key(position: Position, key: Char) -> Position? {
   }
 }
 
-fn Sitting.play(edit self, move: Move) {
+fn Sitting.take_turn(edit self, move: Move) {
   before = copy @game.now
   if before.is_solved() {
     return @say(:refusal, "Every boat is through. Press Enter to go on, or R to try again.")
   }
 
-  @game.play(move) catch refusal { return @say(:refusal, words.explain(refusal, before)) }
+  @game.take_turn(move) catch refusal { return @say(:refusal, words.explain(refusal, before)) }
   proof game.one_more_undo(@game, old @game, @outlook?.undos else 0)
-  @outlook = @outlook?.after_move() else outlook.recall(@surveys.value, @game)
+  @outlook = @outlook?.after_turn() else outlook.recall(@surveys.value, @game)
   @motion = Motion.of_move(before, move)
   @report(move, before)
   is_beaten = @least_water() is some(least) and least <= @game.now.water_used()

@@ -2,7 +2,7 @@
 import ./puzzles { Puzzle }
 import ./rules { Move, Position, Refusal }
 
-// What one undo takes back. A move includes the gates that swung for it.
+// What one undo takes back. `move` is a whole turn, which includes the gates that swung for it.
 pub type Step = move(Move) | restart
 
 // Earlier positions, the latest first, each with the step that left it. The screen's library copies
@@ -22,7 +22,7 @@ pub fn Game.new(take puzzle: Frozen<Puzzle>) -> Game {
   Game { now: puzzle.start, puzzle }
 }
 
-pub fn Game.play(edit self, move: Move) fails Refusal {
+pub fn Game.take_turn(edit self, move: Move) fails Refusal {
   claim if fails { identical(self, old self) }
   claim if succeeds { is_one_step_after(self, old self) }
 
@@ -116,7 +116,7 @@ fn Game.take_step(edit self, step: Step) -> Bool {
   match step {
     :move(move) => {
       if not @now.has(move) or @now.is_solved() { return false }
-      @play(move) catch _ { return false }
+      @take_turn(move) catch _ { return false }
     }
     :restart => {
       if @now == @puzzle.start { return false }

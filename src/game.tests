@@ -4,10 +4,10 @@ test "undo goes back through every move and a restart, and skips refused moves" 
   var game = game_after(7), seen = List<Position>()
   for move in copy game.puzzle.route {
     seen.push(game.now)
-    game.play(move)
+    game.take_turn(move)
   }
 
-  expect game.play(:boat(0)) fails :has_arrived(0)
+  expect game.take_turn(:boat(0)) fails :has_arrived(0)
   seen.push(game.now)
   game.restart()
   expect game.now == seen[0]
@@ -18,7 +18,7 @@ test "undo goes back through every move and a restart, and skips refused moves" 
 
 test "undo has no limit" {
   var game = game_after(1), undone = 0
-  for _ in 0..300_000 { game.play(:gate(0)) }
+  for _ in 0..300_000 { game.take_turn(:gate(0)) }
 
   // A long history can be dropped, too.
   for _ in 0..100_000 {
@@ -30,10 +30,10 @@ test "undo has no limit" {
 
 test "playing a game's steps again gives the same game, with its whole history" {
   var game = game_after(7)
-  for move in copy game.puzzle.route { game.play(move) }
+  for move in copy game.puzzle.route { game.take_turn(move) }
   game.restart()
-  game.play(:gate(0))
-  game.play(:gate(0))
+  game.take_turn(:gate(0))
+  game.take_turn(:gate(0))
   expect game.undo()
 
   expect game.steps().last_items(2) == [Step.restart, Step.move(:gate(0))]

@@ -15,7 +15,7 @@ pub fn can_finish(start: Position) -> Bool {
   while todo.pop_front() is some(position) {
     if position.is_solved() { return true }
     for move in moves {
-      next = position.after(move) else continue
+      next = position.after_move(move) else continue
       key = (next.levels, next.is_open, next.places)
       if most_left.get(key) is some(left) and left >= next.reservoir { continue }
       most_left[key] = next.reservoir
@@ -41,9 +41,9 @@ pub fn fewest_undos(game: Game) -> Size {
 pub fn by_hand(start: Position, move: Move) -> Position? {
   var position = copy start
   loop {
-    position.play(move) catch refusal {
+    position.make_move(move) catch refusal {
       :gate_is_open(gate) | :gate_is_shut(_, gate) = refusal else return none
-      position = try position.after(:gate(gate))
+      position = try position.after_move(:gate(gate))
       continue
     }
 

@@ -38,8 +38,8 @@ pub fn Outlook.of(current: Game) -> Outlook {
   }
 }
 
-// In a dead end, a move only adds to the undos that are needed. Anywhere else it takes a search.
-pub fn Outlook.after_move(self) -> Outlook? {
+// In a dead end, a turn only adds to the undos that are needed. Anywhere else it takes a search.
+pub fn Outlook.after_turn(self) -> Outlook? {
   if @undos == 0 { none } else { Outlook { ..self, undos: @undos + 1 } }
 }
 

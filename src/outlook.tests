@@ -31,7 +31,7 @@ fn Game.types(edit self, typed: Str) {
     if key == 'r' {
       @restart()
     } else if keys.move_for(@now.canal.value, key) is some(move) {
-      @play(move) catch _ {}
+      @take_turn(move) catch _ {}
     }
   }
 }

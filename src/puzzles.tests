@@ -18,7 +18,7 @@ test "every puzzle is solved by playing its route, which draws exactly the targe
     var position = copy puzzle.start
     for move in puzzle.route {
       expect not position.is_solved()
-      position.play(move)
+      position.make_move(move)
     }
 
     expect position.is_solved() and setting.plan.reservoir - position.reservoir == puzzle.target
@@ -81,7 +81,7 @@ test "in random play nowhere is overcrowded, the account adds up and refusals ar
   typed = "asdfgzxcvbjk1234512345".char_list()
   for _ in 0..1000 {
     move = keys.move_for(position.canal.value, typed[rng.below(typed.size)]) else continue
-    position.play(move) catch refusal {
+    position.make_move(move) catch refusal {
       // It has to fit in two rows of the smallest window.
       text = words.explain(refusal, position)
       expect text.ends_with(".") and text.char_count() <= 145

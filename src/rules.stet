@@ -1,5 +1,6 @@
-// Where the water and the boats are, and the moves that change that. `Position.play` is the only
-// way to get from one position to another.
+// Where the water and the boats are, and the moves that change that. A *move* works one gate,
+// paddle or boat, and is refused if a gate is in its way. `Position.make_move` is the only way to
+// get from one position to another.
 import ./canal { Boat, Canal, Kind, lock_length }
 
 // A gate's move opens it if it's shut, and shuts it if it's open. A paddle's move raises it, lets
@@ -143,7 +144,7 @@ pub fn Position.has(self, move: Move) -> Bool {
   }
 }
 
-pub fn Position.play(edit self, move: Move) fails Refusal {
+pub fn Position.make_move(edit self, move: Move) fails Refusal {
   require @has(move)
 
   claim if fails { identical(self, old self) }
@@ -236,10 +237,11 @@ pub fn Position.play(edit self, move: Move) fails Refusal {
 }
 
 // Returns the position that a move gives, or none if it's refused. Claims use this to speak of
-// `play`, which they can't call. The game doesn't, so that a slip in one can't change the other.
-pub fn Position.after(self, move: Move) -> Position? {
+// `make_move`, which they can't call. The game doesn't use it, so that a slip in one can't change
+// the other.
+pub fn Position.after_move(self, move: Move) -> Position? {
   var next = copy self
-  next.play(move) catch _ { return none }
+  next.make_move(move) catch _ { return none }
   next
 }
 
@@ -282,7 +284,7 @@ pub fn Position.take_turn(self, move: Move) -> Position fails Refusal {
     }
 
     proof stays_refused(self, move, gate + 1, @is_open.size)
-    if @is_in_way(gate, move) { next.play(:gate(gate)) }
+    if @is_in_way(gate, move) { next.make_move(:gate(gate)) }
   }
 
   prove if move is :paddle(_) {
@@ -291,7 +293,7 @@ pub fn Position.take_turn(self, move: Move) -> Position fails Refusal {
 
   prove if move is :paddle(paddle) { is_shut_in(next, @canal.paddles[paddle].0) }
   prove if move is :paddle(paddle) { is_shut_in(next, @canal.paddles[paddle].1) }
-  next.play(move)
+  next.make_move(move)
   next
 }
 
@@ -312,7 +314,7 @@ fn Position.is_in_way(self, gate: Size, move: Move) -> Bool {
 // The position after pressing the key of each gate that blocks a move, and then making the move.
 pub spec fn after_turn(position: Position, move: Move) -> Position? {
   cleared = try after_gates(position, move, position.is_open.size)
-  if cleared.has(move) { cleared.after(move) } else { none }
+  if cleared.has(move) { cleared.after_move(move) } else { none }
 }
 
 // Of the first `count` gates, this swings those that block the move.
@@ -321,7 +323,7 @@ spec fn after_gates(position: Position, move: Move, count: Size) -> Position? {
   gate = count - 1
   earlier = try after_gates(position, move, gate)
   if not blocks(gate, move, position) { return earlier }
-  if earlier.has(:gate(gate)) { earlier.after(:gate(gate)) } else { none }
+  if earlier.has(:gate(gate)) { earlier.after_move(:gate(gate)) } else { none }
 }
 
 // A paddle is blocked by the open gates of the locks that it joins, and a boat by her next gate if
@@ -347,15 +349,15 @@ pub spec fn stops_turn(refusal: Refusal, move: Move, position: Position) -> Bool
   refusal is not :gate_is_open(_) | :gate_is_shut(_, _) and is_true_reason(refusal, move, position)
 }
 
-// A move that's allowed as it stands is a turn that swings nothing more. So routes, and saves from
-// before there were turns, play as they always did.
+// A move that's allowed as it stands is a turn that swings nothing more. So a route, which is a
+// list of moves, can be typed one key at a time, and gives the same positions.
 pub proof fn move_is_a_turn(position: Position, move: Move) {
   require position.has(move)
-  claim if position.after(move) is some(next) {
+  claim if position.after_move(move) is some(next) {
     after_turn(position, move) is some(same) and identical(same, next)
   }
 
-  if position.after(move) is not none { swings_nothing(position, move, position.is_open.size) }
+  if position.after_move(move) is not none { swings_nothing(position, move, position.is_open.size) }
 }
 
 // No later gate makes up for one that won't swing.

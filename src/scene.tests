@@ -44,7 +44,7 @@ test "nothing that the player needs is hidden, at any step of any route" {
         check_labels(position, columns, rows)
       }
 
-      position.play(move)
+      position.make_move(move)
     }
   }
 }
@@ -54,7 +54,7 @@ test "nor after any other moves" (number: AnyPuzzle, choices: [u8; 200]) {
   typed = "asdfgzxcvbjk12345".char_list()
   for choice in choices {
     move = keys.move_for(position.canal.value, typed[choice % typed.size]) else continue
-    position.play(move) catch _ { continue }
+    position.make_move(move) catch _ { continue }
     if move is :boat(_) { check_labels(position, 80, 17) }
   }
 }
@@ -139,7 +139,7 @@ test "the boats of puzzles 7 and 10 wait afloat, and all four of puzzle 5 float 
 
   var position = start_of(5)
   for key in "a13axs13sza24axs24".chars {
-    position.play(try keys.move_for(position.canal.value, key))
+    position.make_move(try keys.move_for(position.canal.value, key))
   }
 
   expect position.places.all(place => place == position.canal.summit())
@@ -161,7 +161,7 @@ fn every_queue(setting: puzzles.Setting) -> List<Position> {
 
     if queues.size > known { found.push(position) }
     for move in moves {
-      next = position.after(move) else continue
+      next = position.after_move(move) else continue
       if seen.add((next.levels, next.is_open, next.places)) { todo.push_back(next) }
     }
   }

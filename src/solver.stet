@@ -42,7 +42,7 @@ pub fn water_to_finish(start: Position, moves: [Move]) -> Int? {
   for done, move in moves {
     invariant replayed(start, moves[..done]) is some(so_far) and identical(so_far, position)
 
-    position.play(move) catch _ { return none }
+    position.make_move(move) catch _ { return none }
   }
 
   if position.is_solved() { position.water_used() } else { none }
@@ -60,7 +60,7 @@ pub spec fn finishes_with(start: Position, moves: [Move], water: Int) -> Bool {
 pub spec fn replayed(start: Position, moves: [Move]) -> Position? {
   last = moves.last() else return start
   before = try replayed(start, moves[..moves.size - 1])
-  if before.has(last) { before.after(last) } else { none }
+  if before.has(last) { before.after_move(last) } else { none }
 }
 
 // Gates cost no water, so the search only chooses among *jobs*, which are the moves of paddles and
@@ -144,11 +144,14 @@ fn has_twin_ahead(position: Position, job: Move) -> Bool {
 
 // Does a job, after swinging any gates that are in its way, and passes each move to `record`. If it
 // can't be done, this returns false, and only gates have changed.
+//
+// This ends where `take_turn` would, but that doesn't say which moves it made, and a route needs
+// each gate's, for hints to teach. It would also copy the position for every job that's refused.
 fn do_job(edit position: Position, job: Move, record: fn(Move)) -> Bool {
   loop {
-    position.play(job) catch refusal {
+    position.make_move(job) catch refusal {
       :gate_is_open(gate) | :gate_is_shut(_, gate) = refusal else return false
-      position.play(:gate(gate)) catch _ { return false }
+      position.make_move(:gate(gate)) catch _ { return false }
       record(:gate(gate))
       continue
     }

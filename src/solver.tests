@@ -63,7 +63,7 @@ fn least_water_by_trying_all(start: Position) -> Int? {
     if position.is_solved() { totals.push(position.water_used()) }
     for move in moves {
       var next = copy position
-      next.play(move) catch _ { continue }
+      next.make_move(move) catch _ { continue }
       key = (next.levels, next.is_open, next.places, next.reservoir)
       if seen.has(key) { continue }
       seen.add(key)
@@ -153,7 +153,7 @@ test "nothing beats its route from the middle of a game on a hill" (
   var position = hill(west, east, boats, berths, 18 - shortfall), rng = random.new(seed)
   moves = every_move(position.canal.value)
   for _ in 0..tries {
-    position.play(moves[rng.below(moves.size)]) catch _ {}
+    position.make_move(moves[rng.below(moves.size)]) catch _ {}
   }
 
   expect least_water(position) == least_water_by_trying_all(position)

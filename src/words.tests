@@ -6,7 +6,7 @@ fn said(number: Size, typed: Str) -> Text {
   for key in typed.chars {
     move = keys.move_for(position.canal.value, key) else panic("{key} makes no move")
     before = copy position
-    position.play(move) catch refusal {
+    position.make_move(move) catch refusal {
       text = explain(refusal, position)
       continue
     }
@@ -34,9 +34,9 @@ test "each refusal of a gate or a paddle is explained" {
 test "a paddle that's refused for an odd centimetre doesn't call the levels equal" {
   lock = canal.LockPlan { rise: 30, is_full: true, ponds: 2, are_ponds_full: true }
   var position = Position.new(Canal.new(canal.Plan { west: [lock], reservoir: 0 }))
-  for paddle in [0, 2, 3] { position.play(:paddle(paddle)) }
+  for paddle in [0, 2, 3] { position.make_move(:paddle(paddle)) }
 
-  expect position.play(:paddle(3)) fails :already_level(3)
+  expect position.make_move(:paddle(3)) fails :already_level(3)
   expect explain(:already_level(3), position)
     == "No water would run: the lock and pond K are within a centimetre of each other."
 }
