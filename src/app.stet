@@ -4,24 +4,35 @@ import ./keys
 import ./motion { Motion }
 import ./outlook { Outlook, Survey }
 import ./puzzles { Puzzle }
-import ./rules { Move, Position }
+import ./rules { Move, Position, Refusal }
 import ./summer { Progress, Summer }
 import ./words
 
-// A finished puzzle shows its result in place of the last move, unless that move swung a gate. Its
-// notice is then a `parting`, and both are shown. `pondering` stands in for a hint that isn't
-// ready.
-pub type Tone = welcome | plain | parting | pondering | hint | refusal
+// What the last key in a puzzle came to. messages.stet decides what the player is told of it.
+pub type Outcome =
+  | opened
+  | resumed
+  | took_turn(move: Move, before: Frozen<Position>)
+  | undone
+  | restarted
+  | asked_for_hint
+  | refused(Objection)
 
-// What the player was last told.
-pub data Notice { tone: Tone, text: Text }
+// Why a key changed nothing.
+pub type Objection =
+  | against_rules(Refusal)
+  | no_such_move(key: Char)
+  | idle_key
+  | finished
+  | nothing_to_undo
+  | at_start
 
 // A puzzle that has been opened. It's kept as it was left.
 pub type Sitting {
   pub readonly game: Game,
-  pub readonly notice: Notice,
+  pub readonly outcome: Outcome,
   // Whether a hint follows every move.
-  is_coached: Bool,
+  pub readonly is_coached: Bool,
   // The last change, for as long as the picture is still catching up with it.
   pub readonly motion: Motion? = none,
   // The player's finished game that used the least water. A save needs its moves, to show that the
@@ -55,13 +66,8 @@ pub fn Sitting.new(take puzzle: Frozen<Puzzle>, is_coached: Bool = false) -> Sit
 pub fn Sitting.resume(progress: Progress, is_coached: Bool) -> Sitting {
   claim identical(result.game, progress.game) and identical(result.best, progress.best)
 
-  notice = if progress.game.can_undo() {
-    Notice { tone: :plain, text: "It's just as you left it." }
-  } else {
-    Notice { tone: :welcome, text: words.welcome }
-  }
-
-  var sitting = Sitting { game: progress.game, best: progress.best, notice, is_coached }
+  outcome = if progress.game.can_undo() { Outcome.resumed } else { Outcome.opened }
+  var sitting = Sitting { game: progress.game, best: progress.best, outcome, is_coached }
   sitting.learn(Survey.of(Game.new(sitting.game.puzzle)))
   sitting.coach()
   sitting
@@ -89,12 +95,10 @@ pub fn Sitting.is_in_hand(self) -> Bool {
   not @game.now.is_solved() and @game.now != @game.puzzle.start
 }
 
-fn Sitting.say(edit self, tone: Tone, text: Str) { @notice = Notice { tone, text } }
-
-// Works the gate, paddle or boat that has this key, or says why it can't.
+// Works the gate, paddle or boat that has this key, or records why it can't.
 pub fn Sitting.press(edit self, key: Char) {
   // A key is refused exactly when it has no move that can be made.
-  claim (@notice.tone is :refusal) == (after_key(old @game.now, key) is none)
+  claim (@outcome is :refused(_)) == (after_key(old @game.now, key) is none)
 
   // It then changes nothing. Otherwise it takes that one turn, which one undo takes back.
   claim if after_key(old @game.now, key) is some(next) {
@@ -116,16 +120,15 @@ pub fn Sitting.press(edit self, key: Char) {
 
   if keys.move_for(@game.now.canal.value, key) is some(move) {
     @take_turn(move)
-  } else if keys.part_for(key) is some(part) {
-    @say(:refusal, "This canal has no {part} {key.upper_ascii()}.")
   } else {
-    @press_idle_key()
+    @refuse(:no_such_move(key))
   }
 }
 
-pub fn Sitting.press_idle_key(edit self) {
-  @say(:refusal, "That key does nothing here. Press ? for help.")
-}
+// For a key that isn't a character, such as an arrow.
+pub fn Sitting.press_idle_key(edit self) { @refuse(:idle_key) }
+
+fn Sitting.refuse(edit self, objection: Objection) { @outcome = :refused(objection) }
 
 spec fn after_key(position: Position, key: Char) -> Position? {
   move = try keys.move_for(position.canal.value, key)
@@ -137,27 +140,16 @@ spec fn after_key(position: Position, key: Char) -> Position? {
 }
 
 fn Sitting.take_turn(edit self, move: Move) {
-  before = copy @game.now
-  if before.is_solved() {
-    return @say(:refusal, "Every boat is through. Press Enter to go on, or R to try again.")
-  }
-
-  @game.take_turn(move) catch refusal { return @say(:refusal, words.explain(refusal, before)) }
+  if @game.now.is_solved() { return @refuse(:finished) }
+  before = Frozen.of(@game.now)
+  @game.take_turn(move) catch refusal { return @refuse(:against_rules(refusal)) }
   proof game.one_more_undo(@game, old @game, @outlook?.undos else 0)
   @outlook = @outlook?.after_turn() else outlook.recall(@surveys.value, @game)
-  @motion = Motion.of_move(before, move)
-  @report(move, before)
+  @motion = Motion.of_move(before.value, move)
+  @outcome = :took_turn(move, before)
+  @coach()
   is_beaten = @least_water() is some(least) and least <= @game.now.water_used()
   if @game.now.is_solved() and not is_beaten { @best = @game }
-}
-
-fn Sitting.report(edit self, move: Move, before: Position) {
-  advice = @coaching()
-  has_swung_gates = move is not :gate(_) and before.is_open != @game.now.is_open
-  is_parting = has_swung_gates and @game.now.is_solved()
-  is_brief = is_parting or (has_swung_gates and advice.char_count() > words.row_length)
-  text = words.describe(move, before, @game.now, is_brief) + advice
-  @say(if is_parting { :parting } else { :plain }, text)
 }
 
 pub fn Sitting.undo(edit self) {
@@ -167,11 +159,11 @@ pub fn Sitting.undo(edit self) {
 
   claim identical(@game, old @game) or game.is_one_step_after(old @game, @game)
 
-  if not @game.undo() { return @say(:refusal, "There's nothing to undo.") }
+  if not @game.undo() { return @refuse(:nothing_to_undo) }
   proof game.one_more_undo(old @game, @game, max((@outlook?.undos else 0) - 1, 0))
   @outlook = @outlook?.after_undo() else outlook.recall(@surveys.value, @game)
   @motion = none
-  @say(:plain, "Undone.")
+  @outcome = :undone
   @coach()
 }
 
@@ -179,11 +171,11 @@ pub fn Sitting.restart(edit self) {
   claim @game.now == @game.puzzle.start
   claim identical(@game, old @game) or game.is_one_step_after(@game, old @game)
 
-  if @game.now == @game.puzzle.start { return @say(:refusal, "This is the start already.") }
+  if @game.now == @game.puzzle.start { return @refuse(:at_start) }
   @game.restart()
   @outlook = outlook.recall(@surveys.value, @game)
   @motion = none
-  @say(:plain, "Back to the start. U undoes that too.")
+  @outcome = :restarted
   @coach()
 }
 
@@ -193,57 +185,43 @@ pub fn Sitting.learn(edit self, take survey: Survey) {
   @surveys.edit_value(surveys => surveys.push(survey))
 }
 
-// Returns none unless the game is known to be in a dead end.
-pub fn Sitting.warning(self) -> Text? {
-  undos = try @outlook?.undos
-  if undos == 0 { none } else { words.dead_end(undos) }
-}
-
 pub fn Sitting.hint(edit self) {
   // Asking again makes no search.
   claim @outlook is not none
   claim if old @outlook is not none { Outlook.of never called }
 
-  @say(:hint, @hint_text())
+  if @outlook is none { @learn(Survey.of(@game)) }
+  @hint_when_ready()
 }
 
-// Gives a hint if that takes no search, and otherwise says that one is coming.
+// The hint shows as soon as the game has an outlook.
 pub fn Sitting.hint_when_ready(edit self) {
   claim Outlook.of never called
 
-  if @outlook is none { @say(:pondering, "Working out a hint.") } else { @hint() }
+  @outcome = :asked_for_hint
 }
 
-fn Sitting.coach(edit self) { @notice.text.add(@coaching()) }
-
-// What the coach adds to a notice, if anything.
-fn Sitting.coaching(edit self) -> Text {
-  if @is_coached and not @game.now.is_solved() { " {@hint_text()}" } else { "" }
-}
-
-// Gives the next move of the best way on from here, and says if that misses the target.
-fn Sitting.hint_text(edit self) -> Text {
-  if @outlook is none { @learn(Survey.of(@game)) }
-  if @warning() is some(warning) { return "{warning} Or restart with R." }
-  route = @outlook?.route else panic("a survey applies to its own game")
-  move = route.moves.first() else return "Every boat is through."
-  advice = words.advise(move, @game.now)
-  if route.water <= @game.puzzle.target { return advice }
-  "{advice} At best you'll use {words.volume(route.water)}, so undo to meet the target."
+fn Sitting.coach(edit self) {
+  if @is_coached and @outlook is none and not @game.now.is_solved() { @learn(Survey.of(@game)) }
 }
 
 pub fn Sitting.next_frame(edit self) { @motion = (@motion else return).next_frame() }
 
 // The program playing its own route to the target, by pressing the keys that a player would. It has
 // a sitting of its own, so it leaves the player's game and results alone.
-pub type Demonstration { pub sitting: Sitting, played: Size = 0 }
+pub type Demonstration { pub sitting: Sitting, route: Text, played: Size = 0 }
+
+fn Demonstration.new(puzzle: Frozen<Puzzle>) -> Demonstration {
+  Demonstration { sitting: Sitting.new(puzzle), route: puzzle.route_keys() }
+}
 
 pub fn Demonstration.play_next(edit self) {
-  key = @sitting.game.puzzle.route_keys().char_list().get(@played) else return
-  @sitting.press(key)
-  @sitting.notice.text.insert(0, "Key {key}. ")
+  key = @route.get(@played) else return
+  @sitting.press(Char(key))
   @played += 1
 }
+
+pub fn Demonstration.last_key(self) -> Char? { Char(try @route.get(@played - 1)) }
 
 // `question` is the list, while it asks whether to forget the summer.
 pub type Page = list | question | puzzle | help | demonstration(Demonstration)
@@ -309,7 +287,7 @@ pub fn App.ask_to_forget(edit self) { @page = :question }
 pub fn App.show_help(edit self) { @page = :help }
 
 pub fn App.show_demonstration(edit self) {
-  @page = :demonstration(Demonstration { sitting: Sitting.new(@sitting().game.puzzle) })
+  @page = :demonstration(Demonstration.new(@sitting().game.puzzle))
 }
 
 // Goes on to the next puzzle, or to the list after the last one.

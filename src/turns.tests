@@ -1,3 +1,5 @@
+import ./canal { LockPlan }
+
 fn Position.after_turns(self, moves: [Move]) -> Position {
   var position = copy self
   for move in moves { position = position.take_turn(move) }
@@ -17,12 +19,11 @@ test "a paddle's turn shuts the gates of its own lock, and not one across the su
 }
 
 test "a turn is refused for the reason that no gate would mend" {
-  dry = hillside([canal.LockPlan { rise: 200 }], reservoir: 199).take_turn(:gate(0))
+  dry = hillside([LockPlan { rise: 200 }], reservoir: 199).take_turn(:gate(0))
   expect dry.take_turn(:paddle(0)) fails :already_level(0)
   expect dry.take_turn(:paddle(1)) fails :reservoir_too_low(200)
 
-  stairs =
-    hillside([canal.LockPlan { rise: 200 }, canal.LockPlan { rise: 200 }]).take_turn(:gate(0))
+  stairs = hillside([LockPlan { rise: 200 }, LockPlan { rise: 200 }]).take_turn(:gate(0))
   expect stairs.take_turn(:paddle(1)) fails :nothing_to_give(2)
 
   crowded = hill_with([(3, :east), (3, :east)]).after_turns([:boat(0), :gate(0)])

@@ -9,6 +9,7 @@ import ./canal { Canal }
 import ./game { Game }
 import ./layout
 import ./lookout { Lookout }
+import ./messages { Message, Tone }
 import ./motion
 import ./outlook { Survey }
 import ./puzzles
@@ -17,7 +18,7 @@ import ./saver { Saver }
 import ./scene
 import ./words { volume }
 
-// The title, the water's account, two rows for the notice and one for the keys.
+// The title, the water's account, two rows for the message and one for the keys.
 const text_rows = 5
 const lesson_rows = 2
 const min_rows = layout.min_rows + text_rows
@@ -199,8 +200,8 @@ fn list_row(number: Str, name: Str, date: Str, gauge: Str, best: Str, mark: Str)
 }
 
 fn puzzle_page(edit app: App, rows: Size) {
-  verdict = words.verdict(app.sitting().game.now.water_used(), app.sitting().game.puzzle.target)
-  show_sitting(app.sitting(), app.selected + 1, rows, ending: verdict)
+  told = messages.of(app.sitting(), has_room_for_lesson(rows))
+  show_sitting(app.sitting(), app.selected + 1, rows, told)
   key_line([
     ("U", "undo"),
     ("R", "restart"),
@@ -280,13 +281,13 @@ fn give_hint(edit sitting: Sitting) {
 fn look_ahead(edit sitting: Sitting) {
   if sitting.outlook is none and ui.every("lookout", lookout_time) {
     if Lookout.ask(sitting.game) is some(survey) { sitting.learn(survey) }
-    if sitting.notice.tone is :pondering { sitting.hint_when_ready() }
   }
 }
 
 fn demonstration_page(edit app: App, rows: Size) {
   if edit app.page is :demonstration(shown) {
-    show_sitting(shown.sitting, app.selected + 1, rows, ending: "That's how the target is met.")
+    told = messages.of_demonstration(shown, has_room_for_lesson(rows))
+    show_sitting(shown.sitting, app.selected + 1, rows, told)
     animate(edit shown.sitting)
     if shown.sitting.motion is none and ui.every("move", pause_time) { shown.play_next() }
   }
@@ -352,31 +353,27 @@ fn on_any_key(handle: fn()) {
   })
 }
 
-// `ending` is what to say if every boat is through.
-fn show_sitting(sitting: Sitting, number: Int, rows: Size, ending: Str) {
-  has_lesson = rows >= min_rows + lesson_rows
+fn show_sitting(sitting: Sitting, number: Int, rows: Size, told: Message) {
   puzzle = sitting.game.puzzle
   now = sitting.game.now
   title_bar(
     "{number}. {puzzle.name}, {puzzle.date}",
     "Used {volume(now.water_used())}   Target {volume(puzzle.target)}",
   )
-  if has_lesson { paragraph(puzzle.lesson, Style { italic: true }) }
-  picture(now, sitting.motion, sitting.warning())
+  if has_room_for_lesson(rows) { paragraph(puzzle.lesson, style_of(:lesson)) }
+  picture(now, sitting.motion, messages.warning(sitting))
   ui.label(" {account_line(Account.of(now))}", style: Style { color: :cyan })
+  paragraph(told.text, style_of(told.tone))
+}
 
-  if sitting.notice.tone is :refusal {
-    paragraph(sitting.notice.text, Style { color: :red, bold: true })
-  } else if now.is_solved() {
-    last_move = if sitting.notice.tone is :parting { "{sitting.notice.text} " } else { "" }
-    paragraph(last_move + ending, Style { color: :green, bold: true })
-  } else if sitting.notice.tone is :hint {
-    paragraph(sitting.notice.text, Style { color: :yellow })
-  } else if sitting.notice.tone is :welcome and not has_lesson {
-    paragraph(puzzle.lesson, Style { italic: true })
-  } else {
-    paragraph(sitting.notice.text, Style {})
-  }
+fn has_room_for_lesson(rows: Size) -> Bool { rows >= min_rows + lesson_rows }
+
+table style_of(tone: Tone) -> Style {
+  :plain   => Style {}
+  :lesson  => Style { italic: true }
+  :hint    => Style { color: :yellow }
+  :refusal => Style { color: :red, bold: true }
+  :finish  => Style { color: :green, bold: true }
 }
 
 fn paragraph(text: Str, style: Style) {

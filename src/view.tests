@@ -52,7 +52,7 @@ test "any boat's last move fits beside the longest result" {
     var session = ui.Session.new((80, 22))
     press_keys(edit sitting, "1x1")
     frame = session.render((edit provider) => with ui.View = edit provider {
-      show_sitting(sitting, 1, 22, ending)
+      show_sitting(sitting, 1, 22, messages.of_finish(sitting, ending))
     })
 
     expect message_on(frame.text(), rows_below: 0)

@@ -5,11 +5,19 @@ import ./rules { Move, Position, Refusal }
 
 const metres_per_length = 7
 
-// The narrowest window has two rows of this length for all that's said about a move.
-pub const row_length = 78
-
 pub const welcome =
   "A [letter] swings a gate, a (letter) raises a paddle, and a number moves a boat."
+
+pub const resumed = "It's just as you left it."
+pub const undone = "Undone."
+pub const restarted = "Back to the start. U undoes that too."
+pub const awaiting_hint = "Working out a hint."
+pub const target_met = "That's how the target is met."
+
+pub const idle_key = "That key does nothing here. Press ? for help."
+pub const already_finished = "Every boat is through. Press Enter to go on, or R to try again."
+pub const nothing_to_undo = "There's nothing to undo."
+pub const already_at_start = "This is the start already."
 
 pub const set_aside = "A damaged save was set aside."
 
@@ -54,6 +62,12 @@ fn pool_name(canal: Canal, pool: Size) -> Text {
   }
 }
 
+pub fn key_pressed(key: Char) -> Text { "Key {key}." }
+
+pub fn no_such_part(part: Str, key: Char) -> Text {
+  "This canal has no {part} {key.upper_ascii()}."
+}
+
 // Says why a move was refused in this position, and what would help.
 pub fn explain(refusal: Refusal, position: Position) -> Text {
   canal = position.canal.value
@@ -88,21 +102,27 @@ pub fn explain(refusal: Refusal, position: Position) -> Text {
   }
 }
 
-// Says what a move did, and which gates swung for it. The brief form leaves room to say more.
-pub fn describe(move: Move, before: Position, after: Position, is_brief: Bool = false) -> Text {
+// Says what a move did, and which gates swung for it.
+pub fn describe(move: Move, before: Position, after: Position, omits_source: Bool = false) -> Text {
   canal = after.canal.value
   gates = describe_gates(before, after)
   match move {
     :gate(gate) =>
       "Gate {keys.for_gate(gate)} {if after.is_open[gate] { "swings open" } else { "is shut" }}."
-    :boat(boat) if after.has_arrived(boat) => "{gates}{boat_name(canal, boat)} is through{if is_brief { "" } else { ", and sails on with a wave" }}."
+    :boat(boat) if after.has_arrived(boat) =>
+      "{gates}{boat_name(canal, boat)} is through, and sails on with a wave."
     :boat(boat) =>
       "{gates}{boat_name(canal, boat)} moves into {pool_name(canal, after.places[boat])}."
     :paddle(paddle) => {
       flow = before.flow(paddle) catch _ { panic("the move was allowed") }
-      gates + describe_flow(canal, flow, is_brief)
+      gates + describe_flow(canal, flow, omits_source)
     }
   }
+}
+
+// Says what the turn that finished a puzzle did, in few enough words to go before the verdict.
+pub fn last_arrival(boat: Size, before: Position, after: Position) -> Text {
+  "{describe_gates(before, after)}{boat_name(after.canal.value, boat)} is through."
 }
 
 // Returns a sentence and a space, or nothing if no gate swung. A turn's gates all swing one way.
@@ -116,8 +136,8 @@ fn describe_gates(before: Position, after: Position) -> Text {
   if swung.size == 1 { "Gate {names} {verb}s. " } else { "Gates {names} {verb}. " }
 }
 
-fn describe_flow(canal: Canal, flow: rules.Flow, is_brief: Bool) -> Text {
-  source = if is_brief {
+fn describe_flow(canal: Canal, flow: rules.Flow, omits_source: Bool) -> Text {
+  source = if omits_source {
     ""
   } else if canal.pools[flow.from].kind is :summit {
     " from the reservoir"
@@ -145,9 +165,15 @@ pub fn advise(move: Move, position: Position) -> Text {
   "Press {keys.for_move(canal, move)} to {purpose}."
 }
 
+pub fn forecast(least_water: Int) -> Text {
+  "At best you'll use {volume(least_water)}, so undo to meet the target."
+}
+
 pub fn dead_end(undos: Size) -> Text {
   "No way to finish: undo {if undos == 1 { "once" } else { "{undos} times" }}."
 }
+
+pub fn dead_end_hint(undos: Size) -> Text { "{dead_end(undos)} Or restart with R." }
 
 // Three stars for the target, two for up to half as much again, and one for finishing.
 fn star_count(used: Int, target: Int) -> Size {

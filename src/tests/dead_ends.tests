@@ -4,7 +4,7 @@ import /src/game { Game }
 import /src/main
 import /src/model
 import /src/view
-import ./fixtures { SmallPuzzle, down }
+import ./fixtures { SmallPuzzle, down, told }
 import ./player { Player, answer_question, undos_shown }
 
 with view
@@ -45,7 +45,7 @@ test "in any play the warning comes when it's true, is never wrong, and changes 
 
     expect undos_shown(player.pauses_after("")) == undos
     after = player.app.sitting()
-    expect (after.game, after.best, after.notice) == (before.game, before.best, before.notice)
+    expect (after.game, after.best, told(after)) == (before.game, before.best, told(before))
   }
 }
 

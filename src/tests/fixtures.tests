@@ -2,6 +2,7 @@
 import /src/app { App, Sitting }
 import /src/canal { Canal }
 import /src/game { Game }
+import /src/messages { Message }
 import /src/puzzles { Puzzle, Setting }
 import /src/rules { Position }
 
@@ -50,3 +51,6 @@ pub fn press_keys(edit sitting: Sitting, typed: Str) {
 
 pub const up = "\x1b[A"
 pub const down = "\x1b[B"
+
+// The message in a window that has room for the lesson above the picture.
+pub fn told(sitting: Sitting) -> Message { messages.of(sitting, is_lesson_shown: true) }

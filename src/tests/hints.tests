@@ -6,7 +6,7 @@ import /src/saver { Saver, Status }
 import /src/solver
 import /src/view
 import /src/words
-import ./fixtures { AnyPuzzle, SmallPuzzle, press_keys, sitting_after }
+import ./fixtures { AnyPuzzle, SmallPuzzle, press_keys, sitting_after, told }
 import ./player { Player }
 
 with view
@@ -65,7 +65,7 @@ test "following the hints meets the target" {
     var player = Player.new(number)
     for _ in 0..player.route().size {
       _ = player.types("h")
-      _ = player.types(copy player.app.sitting().notice.text["Press ".size..][..1])
+      _ = player.types(copy told(player.app.sitting()).text["Press ".size..][..1])
     }
 
     expect player.types("").contains("exactly the target")
@@ -76,21 +76,23 @@ test "following the hints meets the target" {
 const max_hints = 300
 
 // Asks for a hint and presses its key, until every boat is through. Each hint has to give the same
-// forecast, which is that the player will have used `water`.
+// forecast, which is that the player will have used `water`, and leave no gate to swing by itself.
 fn Sitting.follow_hints(edit self, water: Int) {
   for _ in 0..max_hints {
     if @game.now.is_solved() { break }
     @hint()
-    [_, key, ..] = @notice.text.words().list() else panic("the hint names no key")
-    expect @notice.text.starts_with("Press ")
+    advice = told(self).text
+    [_, key, ..] = advice.words().list() else panic("the hint names no key")
+    expect advice.starts_with("Press ")
     if water > @game.puzzle.target {
-      expect @notice.text.contains("At best you'll use {words.volume(water)},")
+      expect advice.contains("At best you'll use {words.volume(water)},")
     } else {
-      expect not @notice.text.contains("At best")
+      expect not advice.contains("At best")
     }
 
     @press(Char(key[0]))
-    expect @notice.tone is :plain
+    expect @outcome is :took_turn(move, before)
+      and (move is :gate(_) or before.is_open == @game.now.is_open)
   }
 
   expect @game.now.is_solved() and @game.now.water_used() == water and @least_water() == water
@@ -101,7 +103,7 @@ test "following the hints from the start meets every puzzle's target" {
   var sitting = sitting_after(each(1..=12))
   sitting.follow_hints(sitting.game.puzzle.target)
   sitting.hint()
-  expect sitting.notice.text == "Every boat is through."
+  expect told(sitting).text == words.verdict(sitting.game.puzzle.target, sitting.game.puzzle.target)
 }
 
 type Strays = Size where it <= 20
@@ -123,7 +125,7 @@ test "following the hints after straying from the route uses the water that they
     sitting.follow_hints(best.water)
   } else {
     sitting.hint()
-    expect sitting.notice.text.starts_with("No way to finish: undo ")
+    expect told(sitting).text.starts_with("No way to finish: undo ")
   }
 }
 

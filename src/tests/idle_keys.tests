@@ -28,7 +28,7 @@ test "an unfinished puzzle answers every key" (key: tui.Key, mods: tui.Mods) {
   var player = Player.new(2)
   player.session.send_event(:key(key, mods))
   screen = player.types("")
-  expect player.app.page is not :puzzle or player.app.sitting().notice.tone is not :welcome
+  expect player.app.page is not :puzzle or player.app.sitting().outcome is not :opened
   if key is not :char(_) | :backspace | :escape { expect screen.contains(idle_answer) }
 }
 
@@ -38,7 +38,7 @@ test "a page that asks for any key takes any key" (key: tui.Key, mods: tui.Mods)
   var player = Player.new(1)
   expect player.types(each("?", "w")).contains("Any key")
   player.session.send_event(:key(key, mods))
-  expect player.types("").contains("U undo") and player.app.sitting().notice.tone is :welcome
+  expect player.types("").contains("U undo") and player.app.sitting().outcome is :opened
 }
 
 const keypad_fives: List<Text> = ["\x1b[E", "\x1b[G", "\x1bOE"]

@@ -10,7 +10,7 @@ import /src/outlook { Survey }
 import /src/rules { Position }
 import /src/view
 import /src/words
-import ./fixtures { down }
+import ./fixtures { down, told }
 
 pub data Player { app: App, session: ui.Session }
 
@@ -81,15 +81,14 @@ pub fn Player.reads_all_after(edit self, key: Char) {
   shown = @message_after("{key}")
   sitting = @app.sitting()
   verdict = words.verdict(sitting.game.now.water_used(), sitting.game.puzzle.target)
-  if sitting.notice.tone is :parting {
-    expect shown == "{sitting.notice.text} {verdict}"
-  } else if sitting.game.now.is_solved() and sitting.notice.tone is not :refusal {
-    expect shown == verdict
-  } else {
-    expect shown == sitting.notice.text
+  is_move = keys.move_for(before.canal.value, key) is not none
+  expect shown == told(sitting).text
+  if sitting.game.now.is_solved() and sitting.outcome is not :refused(_) {
+    has_swung_gates = is_move and before.is_open != sitting.game.now.is_open
+    expect if has_swung_gates { shown.ends_with(" {verdict}") } else { shown == verdict }
   }
 
-  if keys.move_for(before.canal.value, key) is none { return }
+  if not is_move { return }
   (first_sentence, _) = shown.cut('.')
   for gate, is_open in sitting.game.now.is_open {
     if is_open != before.is_open[gate] { expect first_sentence.contains(" {keys.for_gate(gate)} ") }

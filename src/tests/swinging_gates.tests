@@ -1,5 +1,6 @@
 // Boats and paddles that swing their own gates, as the player sees them.
 import /src/view
+import ./fixtures { told }
 import ./player { Player }
 
 with view
@@ -25,7 +26,7 @@ test "the first puzzle takes three keys, and each undo takes back one, gates and
 test "a boat at a gate whose levels differ gets the gate's own reason" {
   var player = Player.new(2, (80, 22))
   player.reads_all_after('1')
-  expect player.app.sitting().notice.text
+  expect told(player.app.sitting()).text
     == "Gate A won't open: the summit is 2.40 m higher than the other side. The levels have to match, and its paddle is Z."
   expect player.types("z1x1z2x2").contains("All through! You used 480 m³,")
 }
