@@ -1,10 +1,15 @@
 // The state of the interface, and what the player can do to it. It knows nothing about the screen.
+part hints
+
+import cores
 import ./game { Game }
 import ./keys
+import ./lookout { Lookout }
 import ./motion { Motion }
 import ./outlook { Outlook, Survey }
 import ./puzzles { Puzzle }
 import ./rules { Move, Position, Refusal }
+import ./saver
 import ./summer { Progress, Summer }
 import ./words
 
@@ -177,32 +182,6 @@ pub fn Sitting.restart(edit self) {
   @motion = none
   @outcome = :restarted
   @coach()
-}
-
-// Keeps a survey. It only becomes the outlook if it applies to the game as it now stands.
-pub fn Sitting.learn(edit self, take survey: Survey) {
-  if @outlook is none { @outlook = survey.outlook_for(@game) }
-  @surveys.edit_value(surveys => surveys.push(survey))
-}
-
-pub fn Sitting.hint(edit self) {
-  // Asking again makes no search.
-  claim @outlook is not none
-  claim if old @outlook is not none { Outlook.of never called }
-
-  if @outlook is none { @learn(Survey.of(@game)) }
-  @hint_when_ready()
-}
-
-// The hint shows as soon as the game has an outlook.
-pub fn Sitting.hint_when_ready(edit self) {
-  claim Outlook.of never called
-
-  @outcome = :asked_for_hint
-}
-
-fn Sitting.coach(edit self) {
-  if @is_coached and @outlook is none and not @game.now.is_solved() { @learn(Survey.of(@game)) }
 }
 
 pub fn Sitting.next_frame(edit self) { @motion = (@motion else return).next_frame() }

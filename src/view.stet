@@ -216,9 +216,12 @@ fn puzzle_page(edit app: App, rows: Size) {
   }
 
   animate(edit app.sitting())
-  look_ahead(edit app.sitting())
+  if app.sitting().outlook is none and ui.every("lookout", lookout_time) {
+    app.sitting().ask_lookout()
+  }
+
   if is_letter_pressed('u') or is_backspace_pressed() { app.sitting().undo() }
-  if is_letter_pressed('h') { give_hint(edit app.sitting()) }
+  if is_letter_pressed('h') { app.sitting().hint() }
   if ui.is_pressed(:char('?')) { app.show_help() }
   if is_letter_pressed('w') { app.show_demonstration() }
   if is_letter_pressed('r') { app.sitting().restart() }
@@ -265,23 +268,6 @@ fn result_board(finished: Game, is_last: Bool) {
 
 fn animate(edit sitting: Sitting) {
   if sitting.motion is not none and ui.every("frame", motion.frame_time) { sitting.next_frame() }
-}
-
-// Later keys wait for the hint, and so does the screen. But "Not saved" can't wait, so the search
-// is then left to the lookout.
-fn give_hint(edit sitting: Sitting) {
-  if sitting.outlook is none {
-    found = saver.until_trouble(() => cores.compute(() => Survey.of(sitting.game)))
-    if found is some(survey) { sitting.learn(survey) }
-  }
-
-  sitting.hint_when_ready()
-}
-
-fn look_ahead(edit sitting: Sitting) {
-  if sitting.outlook is none and ui.every("lookout", lookout_time) {
-    if Lookout.ask(sitting.game) is some(survey) { sitting.learn(survey) }
-  }
 }
 
 fn demonstration_page(edit app: App, rows: Size) {
