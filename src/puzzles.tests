@@ -73,6 +73,12 @@ fn check_position(position: Position) {
   }
 }
 
+// It has to fit in two rows of the smallest window.
+fn check_reason(refusal: rules.Refusal, position: Position) {
+  text = words.explain(refusal, position)
+  expect text.ends_with(".") and text.char_count() <= 145
+}
+
 test "in random play nowhere is overcrowded, the account adds up and refusals are explained" (
   number: AnyPuzzle,
   seed: u64,
@@ -82,9 +88,8 @@ test "in random play nowhere is overcrowded, the account adds up and refusals ar
   for _ in 0..1000 {
     move = keys.move_for(position.canal.value, typed[rng.below(typed.size)]) else continue
     position.make_move(move) catch refusal {
-      // It has to fit in two rows of the smallest window.
-      text = words.explain(refusal, position)
-      expect text.ends_with(".") and text.char_count() <= 145
+      // A turn would swing such a gate, so a player is never told of it.
+      if refusal is not :gate_is_open(_) | :gate_is_shut(_, _) { check_reason(refusal, position) }
     }
 
     check_position(position)
@@ -102,6 +107,7 @@ test "in random play each turn leaves the canal as swinging its gates by hand wo
     expected = model.by_hand(position, move)
     position = position.take_turn(move) catch refusal {
       expect expected is none and refusal is not :gate_is_open(_) | :gate_is_shut(_, _)
+      check_reason(refusal, position)
       continue
     }
 

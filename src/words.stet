@@ -68,7 +68,7 @@ pub fn no_such_part(part: Str, key: Char) -> Text {
   "This canal has no {part} {key.upper_ascii()}."
 }
 
-// Says why a move was refused in this position, and what would help.
+// Says why a turn was refused in this position, and what would help.
 pub fn explain(refusal: Refusal, position: Position) -> Text {
   canal = position.canal.value
   levels = position.levels
@@ -87,22 +87,20 @@ pub fn explain(refusal: Refusal, position: Position) -> Text {
 
       "No water would run: {pool_name(canal, a)} and {pool_name(canal, b)} are {how}."
     }
-    :gate_is_open(gate) => "Shut gate {keys.for_gate(gate)} first. A lock's level can't be changed while one of its gates is open."
     :nothing_to_give(pool) => "No water would run: {pool_name(canal, pool)} is the higher side, and it's as low as it can go."
     :reservoir_too_low(needed) => "That needs {volume(needed)}, and the reservoir has only {volume(position.reservoir)} left. Undo with U, or restart with R."
     :has_arrived(boat) => "{boat_name(canal, boat)} is already through and on her way."
-    :gate_is_shut(boat, gate) =>
-      "{boat_name(canal, boat)} can't go on: gate {keys.for_gate(gate)} is shut."
     :head_on(boat, other) => "{boat_name(canal, boat)} can't go in: {boat_name(canal, other)} is in that lock, facing the other way, and they can't pass there."
     :lock_is_full(boat, room) => {
       left = if room == 0 { "no room" } else { "only {boat_length(room)}" }
       "{boat_name(canal, boat)} won't fit: she is {boat_length(canal.boats[boat].length)} long, and the lock has {left} left."
     }
     :no_berth(boat) => "{boat_name(canal, boat)} can't go on: every berth at the summit is taken."
+    :gate_is_open(_) | :gate_is_shut(_, _) => panic("a turn swings the gates in its way")
   }
 }
 
-// Says what a move did, and which gates swung for it.
+// Says what a turn did, and which gates swung for it.
 pub fn describe(move: Move, before: Position, after: Position, omits_source: Bool = false) -> Text {
   canal = after.canal.value
   gates = describe_gates(before, after)

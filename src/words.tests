@@ -1,28 +1,12 @@
-import ./puzzles
+import ./tests/fixtures { sitting_after, start_of, told }
 
-// Types keys in a puzzle, and returns what's said about the last one.
-fn said(number: Size, typed: Str) -> Text {
-  var position = Position.new(Canal.new(puzzles.settings[number - 1].plan)), text = ""
-  for key in typed.chars {
-    move = keys.move_for(position.canal.value, key) else panic("{key} makes no move")
-    before = copy position
-    position.make_move(move) catch refusal {
-      text = explain(refusal, position)
-      continue
-    }
-
-    text = describe(move, before, position)
-  }
-
-  text
-}
+// Types keys in a puzzle, and returns what the player is told after the last one.
+fn said(number: Size, typed: Str) -> Text { told(sitting_after(number, typed)).text }
 
 test "each refusal of a gate or a paddle is explained" {
   expect said(1, "s")
     == "Gate S won't open: the summit is 2.00 m higher than the other side. The levels have to match, and its paddle is X."
   expect said(4, "v") == "No water would run: the east lock and the east river are already level."
-  expect said(1, "ax")
-    == "Shut gate A first. A lock's level can't be changed while one of its gates is open."
   expect said(11, "x")
     == "No water would run: the upper west lock is the higher side, and it's as low as it can go."
   expect said(6, "zj")
@@ -42,8 +26,7 @@ test "a paddle that's refused for an odd centimetre doesn't call the levels equa
 }
 
 test "each refusal of a boat is explained" {
-  expect said(1, "1") == "Heron (1) can't go on: gate A is shut."
-  expect said(1, "a1axs11") == "Heron (1) is already through and on her way."
+  expect said(2, "za1axs11") == "Barley (1) is already through and on her way."
   expect said(5, "a123")
     == "Damson (3) won't fit: she is 14 m long, and the lock has only 7 m left."
   expect said(5, "a132") == "Pip (2) won't fit: she is 7 m long, and the lock has no room left."
@@ -53,18 +36,18 @@ test "each refusal of a boat is explained" {
 }
 
 test "a move says what it did, and where its water went" {
-  expect said(1, "a") == "Gate A swings open." and said(1, "aa") == "Gate A is shut."
-  expect said(1, "a1") == "Heron (1) moves into the lock."
-  expect said(1, "a1axs1") == "Heron (1) is through, and sails on with a wave."
-  expect said(1, "x") == "200 m³ runs from the reservoir into the lock."
-  expect said(1, "xz") == "200 m³ runs from the lock into the river."
+  expect said(4, "a") == "Gate A swings open." and said(4, "aa") == "Gate A is shut."
+  expect said(2, "za1") == "Barley (1) moves into the lock."
+  expect said(2, "za1axs1") == "Barley (1) is through, and sails on with a wave."
+  expect said(2, "z") == "240 m³ runs from the reservoir into the lock."
+  expect said(2, "zx") == "240 m³ runs from the lock into the river."
   expect said(8, "x") == "220 m³ runs from the upper lock into the lower lock."
   expect said(7, "k")
     == "240 m³ runs from the lock into pond K. That's more than it can hold, so 120 m³ spills to the river."
 }
 
 test "advice names the key" {
-  position = Position.new(Canal.new(puzzles.settings[5].plan))
+  position = start_of(6)
   expect advise(:gate(1), position) == "Press S to open the gate."
   expect advise(:boat(2), position) == "Press 3 to move Coot on."
   expect advise(:paddle(2), position) == "Press J to let water from the lock into pond J."
