@@ -4,7 +4,6 @@
 import cli
 import io
 import screen_io { ScreenIo }
-import system
 import terminal
 import unix
 import extra/term_ui as ui
@@ -14,6 +13,7 @@ import ./saver { Saver, Status, Tray }
 import ./store { Store, Trouble }
 import ./summer { Summer }
 import ./view
+import ./words
 
 // Pass boats over a hill by lock, with as little water as you can.
 data Options is cli.Cli {}
@@ -44,8 +44,8 @@ fn run_on_screen(edit app: App) -> (ui.Ending, unix.SignalKind?) {
 fn play(edit app: App) -> (u8, unix.SignalKind?) {
   (ending, received) = run_on_screen(edit app) catch e {
     // There was no list to say it.
-    if Saver.status().has_set_aside { Log.line("canal: a damaged save was set aside") }
-    return (io.report(1, "canal: can't use the terminal: {e}"), none)
+    if Saver.status().has_set_aside { Log.line(words.set_aside_unseen()) }
+    return (io.report(1, words.no_terminal("{e}")), none)
   }
 
   match ending {
@@ -58,10 +58,7 @@ pub fn main() -> u8 {
   _ = cli.read<Options>("canal") catch e { return cli.report(e) }
   var folder = Store.new(), trouble: Trouble? = none
   loaded = folder.load() catch e {
-    if e is :in_use {
-      return io.report(1, "canal: this summer is already open in another window")
-    }
-
+    if e is :in_use { return io.report(1, words.already_open()) }
     trouble = e
     Summer {}
   }
@@ -69,9 +66,7 @@ pub fn main() -> u8 {
   var app = App.resume(loaded)
   with Saver = Tray.new(app.summer(), Status { trouble, has_set_aside: folder.has_set_aside }) {
     (code, received) = saver.keep_saving(edit folder, () => play(edit app))
-    if saver.why_unsaved() is some(reason) {
-      return io.report(1, "canal: your latest play was not saved: {system.unquoted_line(reason)}")
-    }
+    if saver.why_unsaved() is some(reason) { return io.report(1, words.not_saved(reason)) }
 
     // If a signal stopped the program, it exits by that signal once main has returned.
     if received is some(signal) { Signals.exit_with_signal(signal) }

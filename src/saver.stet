@@ -1,10 +1,10 @@
 // Saves the summer in the background, so that no key has to wait for the disk.
 import cores
 import sockets
-import system
 import tasks
 import ./store { Store, Trouble }
 import ./summer { Summer }
+import ./words
 
 pub shared port Saver = Tray {
   offer,
@@ -155,7 +155,7 @@ fn finish() {
 pub fn prepare_to_suspend() {
   catch_up(suspend_time)
   if not tasks.is_canceled() and why_unsaved() is some(reason) {
-    Log.line("canal: your latest play is not saved yet: {system.unquoted_line(reason)}")
+    Log.line(words.not_saved_yet(reason))
   }
 }
 
@@ -165,6 +165,6 @@ fn catch_up(limit: Duration) {
 }
 
 // Returns none if the save has every change.
-pub fn why_unsaved() -> Text? {
-  if Saver.is_saved() { none } else { (Saver.status().trouble else Trouble.no_answer).reason() }
+pub fn why_unsaved() -> Trouble? {
+  if Saver.is_saved() { none } else { Saver.status().trouble else Trouble.no_answer }
 }

@@ -8,20 +8,6 @@ import ./summer { Summer }
 // Why the summer can't be saved.
 pub type Trouble = no_home | in_use | unread | no_answer | disk(FsError)
 
-// Each of these has to fit in the list's title bar.
-pub fn Trouble.reason(self) -> Text {
-  match self {
-    :no_home => "neither XDG_STATE_HOME nor HOME is set"
-    :in_use => "it's open in another window"
-    :unread => "it would replace a save that wasn't read"
-    :no_answer => "the disk isn't answering"
-    :disk(:not_folder | :exists) => "the place for the save is not a folder"
-    :disk(:is_folder | :not_file | :link) => "the save is not an ordinary file"
-    :disk(:denied) => "permission is denied"
-    :disk(reason) => "{reason}"
-  }
-}
-
 const save_name = "summer"
 
 // A window that has just been closed may still be making its last save.

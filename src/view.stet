@@ -41,9 +41,7 @@ const muted = Style { dim: true }
 pub fn show(edit app: App) {
   ui.with_size((columns, rows) => {
     if columns < layout.min_columns or rows < min_rows {
-      ui.text(
-        "The canal needs a window of {layout.min_columns} by {min_rows}, and this one is {columns} by {rows}. Make it larger, or press Q to quit."
-      )
+      ui.text(words.too_small((layout.min_columns, min_rows), (columns, rows)))
       if is_letter_pressed('q') { ui.quit() }
     } else {
       match app.page {
@@ -138,10 +136,7 @@ fn open_puzzle(edit app: App, is_next: Bool) {
 
 fn question_page(edit app: App) {
   show_puzzles(app)
-  ui.label(" Forget this summer? Y forgets it, any other key keeps it.", style: Style {
-    color: :yellow,
-    bold: true,
-  })
+  ui.label(" {words.forget_question}", style: Style { color: :yellow, bold: true })
 
   if is_letter_pressed('y') { app.forget() }
   on_any_key(() => app.show_list())
@@ -149,7 +144,7 @@ fn question_page(edit app: App) {
 
 fn show_puzzles(app: App) {
   status = Saver.status()
-  title_bar("Over the Canal Summit", status.trouble?.reason() else "a lock keeper's dry summer")
+  title_bar("Over the Canal Summit", status.trouble.map(words.why_not_saved) else words.subtitle)
 
   preview = Position.new(Canal.new(puzzles.settings[app.selected].plan))
   picture(preview)
@@ -261,7 +256,7 @@ fn result_board(finished: Game, is_last: Bool) {
 
     if is_last {
       ui.label("")
-      ui.label("That night, at last, it rains.", style: Style { italic: true }, align: :center)
+      ui.label(words.rain, style: Style { italic: true }, align: :center)
     }
   }))
 }
@@ -278,31 +273,14 @@ fn demonstration_page(edit app: App, rows: Size) {
     if shown.sitting.motion is none and ui.every("move", pause_time) { shown.play_next() }
   }
 
-  key_line([("Watching the old keeper.", ""), ("Any key", "goes back to your own game")])
+  key_line([(words.watching, ""), ("Any key", "goes back to your own game")])
   on_any_key(() => app.open_selected())
 }
-
-const help = """
-  Pass every boat to the far end, and draw as little as you can from the
-  reservoir. Each key is shown in the picture, beside the thing that it works.
-
-    A S D F G   Open or shut a gate. The levels on both sides have to match.
-    Z X C V B   Raise that gate's paddle. Water runs from the higher side to
-                the lower, and the paddle drops when it stops.
-    J K         Raise the paddle between a lock and its side pond.
-    1 to 5      Move a boat forward through the next gate.
-
-  You can skip the gates' keys. A boat opens her gate if its levels match, and
-  a paddle first shuts the gates of its locks. One U takes it all back.
-  Boats going the same way can share a lock's 21 m. The reservoir keeps the
-  summit full, and what reaches a river is gone. A centimetre in a lock or a
-  pond is 1 m³, and the line under the picture says where the water is now.
-  """
 
 fn help_page(edit app: App) {
   title_bar("How to keep a lock", "")
   ui.column(height: :fill, gap: 1, padding: (1, 1), () => {
-    ui.text(help)
+    ui.text(words.help)
     ui.text(app.sitting().game.puzzle.lesson, style: Style { italic: true })
   })
 
@@ -348,7 +326,7 @@ fn show_sitting(sitting: Sitting, number: Int, rows: Size, told: Message) {
   )
   if has_room_for_lesson(rows) { paragraph(puzzle.lesson, style_of(:lesson)) }
   picture(now, sitting.motion, messages.warning(sitting))
-  ui.label(" {account_line(Account.of(now))}", style: Style { color: :cyan })
+  ui.label(" {words.account(Account.of(now))}", style: Style { color: :cyan })
   paragraph(told.text, style_of(told.tone))
 }
 
@@ -365,10 +343,3 @@ table style_of(tone: Tone) -> Style {
 fn paragraph(text: Str, style: Style) {
   ui.column(height: :fixed(2), padding: (1, 0), () => ui.text(text, style: style))
 }
-
-fn account_line(shown: Account) -> Text {
-  ponds = if shown.ponds is some(gain) { ", side ponds {signed(gain)}" } else { "" }
-  "Drawn {volume(shown.used)}: locks {signed(shown.locks)}{ponds}, rivers {signed(shown.rivers)}"
-}
-
-fn signed(amount: Int) -> Text { "{if amount > 0 { "+" } else { "" }}{amount.with_commas()}" }

@@ -19,7 +19,7 @@ test "the help fits the smallest window, with the puzzle's lesson" {
   screen = player.types("?")
   expect screen.contains("How to keep a lock") and screen.contains("should go last.")
   expect screen.contains("You can skip the gates' keys.")
-  expect help.lines().all(line => screen.contains(line))
+  expect words.help.lines().all(line => screen.contains(line))
   expect player.types("x").contains("locks 0, rivers 0")
 }
 

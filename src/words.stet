@@ -1,7 +1,11 @@
-// What the player is told about a move: what it did, why it was refused, or that it's worth trying.
+// Every sentence that the player reads, apart from the puzzles' lessons. messages.stet decides
+// which of them a puzzle shows.
+import system
+import ./account { Account }
 import ./canal { Canal }
 import ./keys
 import ./rules { Move, Position, Refusal }
+import ./store { Trouble }
 
 const metres_per_length = 7
 
@@ -19,7 +23,33 @@ pub const already_finished = "Every boat is through. Press Enter to go on, or R 
 pub const nothing_to_undo = "There's nothing to undo."
 pub const already_at_start = "This is the start already."
 
+pub const subtitle = "a lock keeper's dry summer"
 pub const set_aside = "A damaged save was set aside."
+pub const forget_question = "Forget this summer? Y forgets it, any other key keeps it."
+pub const watching = "Watching the old keeper."
+pub const rain = "That night, at last, it rains."
+
+pub const help = """
+  Pass every boat to the far end, and draw as little as you can from the
+  reservoir. Each key is shown in the picture, beside the thing that it works.
+
+    A S D F G   Open or shut a gate. The levels on both sides have to match.
+    Z X C V B   Raise that gate's paddle. Water runs from the higher side to
+                the lower, and the paddle drops when it stops.
+    J K         Raise the paddle between a lock and its side pond.
+    1 to 5      Move a boat forward through the next gate.
+
+  You can skip the gates' keys. A boat opens her gate if its levels match, and
+  a paddle first shuts the gates of its locks. One U takes it all back.
+  Boats going the same way can share a lock's 21 m. The reservoir keeps the
+  summit full, and what reaches a river is gone. A centimetre in a lock or a
+  pond is 1 m³, and the line under the picture says where the water is now.
+  """
+
+// Each size is in columns and rows.
+pub fn too_small(needed: (Int, Int), actual: (Int, Int)) -> Text {
+  "The canal needs a window of {needed.0} by {needed.1}, and this one is {actual.0} by {actual.1}. Make it larger, or press Q to quit."
+}
 
 pub fn metres(centimetres: Int) -> Text { "{centimetres / 100}.{(centimetres % 100).zero_pad(2)}" }
 pub fn volume(cubic_metres: Int) -> Text { "{cubic_metres.with_commas()} m³" }
@@ -206,4 +236,38 @@ pub fn verdict(used: Int, target: Int) -> Text {
   }
 
   "{stars(used, target)} All through! You used {volume(used)}, {comparison} the target of {volume(target)}. Press Enter to go on, or R to try again."
+}
+
+pub fn account(shown: Account) -> Text {
+  ponds = if shown.ponds is some(gain) { ", side ponds {signed(gain)}" } else { "" }
+  "Drawn {volume(shown.used)}: locks {signed(shown.locks)}{ponds}, rivers {signed(shown.rivers)}"
+}
+
+fn signed(amount: Int) -> Text { "{if amount > 0 { "+" } else { "" }}{amount.with_commas()}" }
+
+// Each of these has to fit in the list's title bar.
+pub fn why_not_saved(trouble: Trouble) -> Text {
+  match trouble {
+    :no_home => "neither XDG_STATE_HOME nor HOME is set"
+    :in_use => "it's open in another window"
+    :unread => "it would replace a save that wasn't read"
+    :no_answer => "the disk isn't answering"
+    :disk(:not_folder | :exists) => "the place for the save is not a folder"
+    :disk(:is_folder | :not_file | :link) => "the save is not an ordinary file"
+    :disk(:denied) => "permission is denied"
+    :disk(reason) => "{reason}"
+  }
+}
+
+// The rest go to standard error.
+pub fn already_open() -> LogLine { "canal: this summer is already open in another window" }
+pub fn set_aside_unseen() -> LogLine { "canal: a damaged save was set aside" }
+pub fn no_terminal(reason: LogLine) -> LogLine { "canal: can't use the terminal: {reason}" }
+
+pub fn not_saved(trouble: Trouble) -> LogLine {
+  "canal: your latest play was not saved: {system.unquoted_line(why_not_saved(trouble))}"
+}
+
+pub fn not_saved_yet(trouble: Trouble) -> LogLine {
+  "canal: your latest play is not saved yet: {system.unquoted_line(why_not_saved(trouble))}"
 }

@@ -20,7 +20,7 @@ test "the list has room for any reason for not saving, beside all else that it s
     Saver.report(Status { trouble, has_set_aside: true })
     screen = player.types("")
     expect screen.starts_with(" Over the Canal Summit ") and not screen.contains("…")
-    expect screen.contains("Not saved  {trouble.reason()}")
+    expect screen.contains("Not saved  {words.why_not_saved(trouble)}")
     expect screen.replace(words.set_aside, " ".repeat(words.set_aside.size)).lines()[1..]
       == before.lines()[1..]
     expect screen.contains("A damaged save was set aside.")
