@@ -251,14 +251,22 @@ pub fn App.move_selection(edit self, step: Int) {
   @selected = (@selected + step).floor_mod(@sittings.size)
 }
 
-pub fn App.open_selected(edit self) {
-  if @sittings[@selected] is none {
-    puzzle = Frozen.of(Puzzle.new(puzzles.settings[@selected]))
-    @sittings[@selected] = Sitting.new(puzzle, is_coached: @selected == 0)
+pub fn App.open_selected(edit self) { @open(@selected) }
+
+// Goes on to the next puzzle, or to the list after the last one.
+pub fn App.open_next(edit self) {
+  if @selected + 1 == @sittings.size { @show_list() } else { @open(@selected + 1) }
+}
+
+// A puzzle is solved when it's first opened. That's done on another thread, so that saving goes on
+// meanwhile, and a signal leaves the puzzle unopened.
+fn App.open(edit self, at: Size) {
+  if @sittings[at] is none {
+    puzzle = cores.compute(() => Frozen.of(Puzzle.new(puzzles.settings[at]))) else return
+    @sittings[at] = Sitting.new(puzzle, is_coached: at == 0)
   }
 
-  @last_opened = @selected
-  @page = :puzzle
+  (@selected, @last_opened, @page) = (at, at, :puzzle)
 }
 
 pub fn App.show_list(edit self) { @page = :list }
@@ -267,13 +275,6 @@ pub fn App.show_help(edit self) { @page = :help }
 
 pub fn App.show_demonstration(edit self) {
   @page = :demonstration(Demonstration.new(@sitting().game.puzzle))
-}
-
-// Goes on to the next puzzle, or to the list after the last one.
-pub fn App.open_next(edit self) {
-  if @selected + 1 == @sittings.size { return @show_list() }
-  @selected += 1
-  @open_selected()
 }
 
 pub fn App.forget(edit self) { self = App.resume(Summer { last_opened: 0 }) }

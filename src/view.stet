@@ -1,5 +1,4 @@
 // What the screen shows, and what each key does.
-import cores
 import tasks
 import extra/term_ui as ui
 import extra/tui { Style }
@@ -118,20 +117,9 @@ fn list_page(edit app: App) {
 
   if ui.is_pressed(:up) { app.move_selection(-1) }
   if ui.is_pressed(:down) { app.move_selection(1) }
-  if ui.is_pressed(:enter) { open_puzzle(edit app, is_next: false) }
+  if ui.is_pressed(:enter) { app.open_selected() }
   if is_letter_pressed('n') { app.ask_to_forget() }
   if is_letter_pressed('q') { ui.quit() }
-}
-
-// Opening a puzzle solves it.
-fn open_puzzle(edit app: App, is_next: Bool) {
-  opened = cores.compute(() => {
-    var next = copy app
-    if is_next { next.open_next() } else { next.open_selected() }
-    next
-  })
-
-  app = opened else return
 }
 
 fn question_page(edit app: App) {
@@ -221,9 +209,7 @@ fn puzzle_page(edit app: App, rows: Size) {
   if is_letter_pressed('w') { app.show_demonstration() }
   if is_letter_pressed('r') { app.sitting().restart() }
   if is_letter_pressed('q') or ui.is_pressed(:escape) { app.show_list() }
-  if app.sitting().game.now.is_solved() and ui.is_pressed(:enter) {
-    open_puzzle(edit app, is_next: true)
-  }
+  if app.sitting().game.now.is_solved() and ui.is_pressed(:enter) { app.open_next() }
 
   ui.on_event(event => {
     if event is :key(:char(key), :plain) {
