@@ -3,16 +3,12 @@
 // Over the Canal Summit, a puzzle game for the terminal.
 import cli
 import io
-import screen_io { ScreenIo }
-import terminal
 import unix
-import extra/term_ui as ui
 import ./app { App }
-import ./lookout { Desk, Lookout }
+import ./event_loop
 import ./saver { Saver, Status, Tray }
 import ./store { Store, Trouble }
 import ./summer { Summer }
-import ./view
 import ./words
 
 // Pass boats over a hill by lock, with as little water as you can.
@@ -22,27 +18,9 @@ data Options is cli.Cli {}
 claim never uses files except [io.make_folders, io.lock, io.stat, io.read, io.rename_new, io.save]
 claim never uses io.save except [store.Store.save]
 
-// How long the program has to finish after a signal such as SIGTERM.
-const time_to_stop = 5s
-
-// Takes over the terminal, runs the view until it ends, and then puts the terminal back.
-fn run_on_screen(edit app: App) -> (ui.Ending, unix.SignalKind?) {
-  terminal.full_screen(time_to_stop, screen => with ScreenIo = screen.io() {
-    with Lookout = Desk.new() {
-      lookout.keep_watch(
-        () => ui.run(
-          edit app,
-          ui.Options { uses_mouse: false, uses_alt: false, redraw_on: saver.status_changed },
-          (edit draft, edit provider) => with ui.View = edit provider { view.show(edit draft) },
-        )
-      )
-    }
-  })
-}
-
 // Returns the exit code, and the signal that stopped the game, if one did.
 fn play(edit app: App) -> (u8, unix.SignalKind?) {
-  (ending, received) = run_on_screen(edit app) catch e {
+  (ending, received) = event_loop.run(edit app) catch e {
     // There was no list to say it.
     if Saver.status().has_set_aside { Log.line(words.set_aside_unseen()) }
     return (io.report(1, words.no_terminal("{e}")), none)

@@ -1,4 +1,4 @@
-// What the screen shows, and what each key does.
+// The pages: what each one shows, and what each key does on it.
 import tasks
 import extra/term_ui as ui
 import extra/tui { Style }
@@ -6,6 +6,7 @@ import ./account { Account }
 import ./app { App, Sitting }
 import ./canal { Canal }
 import ./game { Game }
+import ./input { is_backspace_pressed, is_key_for_page, is_letter_pressed, on_any_key }
 import ./layout
 import ./lookout { Lookout }
 import ./messages { Message, Tone }
@@ -35,8 +36,7 @@ const bar = Style { color: :numbered(231), background: :numbered(24), bold: true
 const alarm = Style { color: :numbered(231), background: :numbered(124), bold: true }
 const muted = Style { dim: true }
 
-// This runs again after every key or timer, so change the state only inside a handler. Saving and
-// signals share its thread, so leave any long search to another.
+// This runs again after every key or timer, so change the state only inside a handler.
 pub fn show(edit app: App) {
   ui.with_size((columns, rows) => {
     if columns < layout.min_columns or rows < min_rows {
@@ -52,27 +52,6 @@ pub fn show(edit app: App) {
       }
     }
   })
-
-  // The library goes on to suspend the game, unless a signal has come in the meantime.
-  ui.on_event(event => {
-    if event is :key(:char('z'), :ctrl) { saver.prepare_to_suspend() }
-    tasks.is_canceled()
-  })
-
-  // This needs no handler, since it does nothing unless a handler has changed the summer.
-  Saver.offer(app.summer())
-
-  // However many keys are waiting, the saver gets its turn, and a signal drops the rest.
-  if not tasks.yield_now() { ui.quit() }
-}
-
-fn is_letter_pressed(letter: Char) -> Bool {
-  ui.is_pressed(:char(letter)) or ui.is_pressed(:char(letter.upper_ascii()))
-}
-
-// Some terminals send Ctrl-H for Backspace.
-fn is_backspace_pressed() -> Bool {
-  ui.is_pressed(:backspace) or ui.is_pressed(:char('h'), mods: :ctrl)
 }
 
 // On every page, this says so if play isn't being saved.
@@ -272,35 +251,6 @@ fn help_page(edit app: App) {
 
   key_line([("Any key", "goes back to the canal")])
   on_any_key(() => app.open_selected())
-}
-
-// Ctrl-C, Ctrl-L and Ctrl-Z are left to the library, which quits, redraws and suspends.
-fn is_key_for_page(event: tui.Event) -> Bool {
-  match event {
-    :key(:char('c' | 'l' | 'z'), :ctrl) => false
-    :key(_, _) => true
-    :unknown(sent) => is_unnamed_key(sent)
-    else => false
-  }
-}
-
-const numbers = ascii_set("0123456789;")
-
-// The library has no name for some keys, such as the keypad's 5, and passes them on just as it does
-// a terminal's own reports. A report has another ending, or more than numbers before it.
-fn is_unnamed_key(sent: [u8]) -> Bool {
-  if sent.starts_with("\x1bO") or not sent.starts_with("\x1b") { return true }
-  rest = sent.strip_prefix("\x1b[") else return false
-  is_end_of_paste = rest == "201~".bytes
-  rest[rest.skip(0, numbers)..] is ['E' | 'G' | 'e' | 'u' | '~'] and not is_end_of_paste
-}
-
-fn on_any_key(handle: fn()) {
-  ui.on_event(event => {
-    if not is_key_for_page(event) { return false }
-    handle()
-    true
-  })
 }
 
 fn show_sitting(sitting: Sitting, number: Int, rows: Size, told: Message) {

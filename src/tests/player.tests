@@ -3,12 +3,12 @@
 import extra/term_ui as ui
 import extra/tui
 import /src/app { App }
+import /src/event_loop
 import /src/keys
 import /src/lookout { Lookout }
 import /src/motion
 import /src/outlook { Survey }
 import /src/rules { Position }
-import /src/view
 import /src/words
 import ./fixtures { down, told }
 
@@ -28,7 +28,9 @@ pub fn Player.types(edit self, typed: Str) -> Text {
 }
 
 pub fn Player.frame(edit self) -> tui.Frame {
-  @session.render((edit provider) => with ui.View = edit provider { view.show(edit @app) })
+  @session.render((edit provider) => with ui.View = edit provider {
+    event_loop.run_pass(edit @app)
+  })
 }
 
 // Returns the text on the screen after this many frames.
