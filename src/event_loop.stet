@@ -40,14 +40,15 @@ pub fn run_pass(edit app: App) {
   if not tasks.yield_now() { ui.quit() }
 }
 
-// The library suspends the game at Ctrl-Z, unless a handler takes that key by returning true.
+// The library suspends the game at Ctrl-Z, unless a handler takes that key by returning true. This
+// one does so only if a signal has come, since a game that's suspended can't end.
 fn save_before_suspending() {
   ui.on_event(event => {
     if event is not :key(:char('z'), :ctrl) { return false }
     saver.prepare_to_suspend()
-
-    // A signal cancels this task. The game then has to end, which it can't while it's suspended.
-    is_ending = tasks.is_canceled()
-    is_ending
+    has_signal_come()
   })
 }
+
+// `terminal.full_screen` passes a signal on by canceling this task.
+fn has_signal_come() -> Bool { tasks.is_canceled() }

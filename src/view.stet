@@ -1,5 +1,4 @@
 // The pages: what each one shows, and what each key does on it.
-import tasks
 import extra/term_ui as ui
 import extra/tui { Style }
 import ./account { Account }
@@ -8,10 +7,8 @@ import ./canal { Canal }
 import ./game { Game }
 import ./input { is_backspace_pressed, is_key_for_page, is_letter_pressed, on_any_key }
 import ./layout
-import ./lookout { Lookout }
 import ./messages { Message, Tone }
 import ./motion
-import ./outlook { Survey }
 import ./puzzles
 import ./rules { Position }
 import ./saver { Saver }
