@@ -16,7 +16,7 @@ data Options is cli.Cli {}
 
 // Nothing is ever removed, and nothing is renamed over another file, except by a save.
 claim never uses files except [io.make_folders, io.lock, io.stat, io.read, io.rename_new, io.save]
-claim never uses io.save except [store.Store.save]
+claim never uses io.save except [store.Store.write]
 
 // Returns the exit code, and the signal that stopped the game, if one did.
 fn play(edit app: App) -> (u8, unix.SignalKind?) {

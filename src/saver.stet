@@ -132,7 +132,7 @@ pub fn until_trouble<R>(work: fn() -> R) -> R {
 
 fn try_to_save(edit folder: Store, current: Summer) -> Trouble? {
   contents = cores.compute(() => current.encode()) else return :no_answer
-  folder.keep(contents) catch trouble { return trouble }
+  folder.ensure_saved(contents) catch trouble { return trouble }
   none
 }
 

@@ -5,8 +5,8 @@ import settings
 import system { FsError }
 import ./summer { Summer }
 
-// Why the summer can't be saved.
-pub type Trouble = no_home | in_use | unread | no_answer | disk(FsError)
+// Why the summer can't be saved. `other_save` is a sound one that isn't this run's own.
+pub type Trouble = no_home | in_use | other_save | no_answer | disk(FsError)
 
 const save_name = "summer"
 
@@ -16,14 +16,35 @@ const lock_wait = 500ms
 // A lock, and the folder that it's on, which may since have been moved or removed.
 type Hold { lock: io.Lock, folder: io.Stat? }
 
+// The save that's this run's to replace.
+type Own =
+  | nothing
+  | loaded(List<u8>)
+  | written(List<u8>)
+  // A write that failed may have left either the save before it, or the one that it tried.
+  | in_doubt(before: List<u8>?, tried: List<u8>)
+
+fn Own.includes(self, contents: [u8]) -> Bool {
+  match self {
+    :nothing => false
+    :loaded(kept) | :written(kept) => kept == contents
+    :in_doubt(before, tried) => tried == contents or (before is some(kept) and kept == contents)
+  }
+}
+
+// The last one that was known to be on the disk.
+fn Own.last_known(self) -> List<u8>? {
+  match self {
+    :nothing => none
+    :loaded(kept) | :written(kept) => kept
+    :in_doubt(before, _) => before
+  }
+}
+
 pub type Store {
   folder: Path?,
   hold: Hold? = none,
-  // What this run last loaded or wrote, which is its to replace.
-  own: List<u8>? = none,
-  // What a write that failed may have left in its place.
-  in_doubt: List<u8>? = none,
-  has_written: Bool = false,
+  own: Own = :nothing,
   pub readonly has_set_aside: Bool = false,
 }
 
@@ -40,23 +61,25 @@ pub fn Store.new() -> Store {
 pub fn Store.load(edit self) -> Summer fails Trouble {
   contents = @read() else return Summer {}
   loaded = @decode_or_set_aside(contents) else return Summer {}
-  @own = contents
+  @own = :loaded(contents)
   loaded
 }
 
-// Saves, unless the disk still has just this from the last save. So a check needs no free room.
-pub fn Store.keep(edit self, contents: [u8]) fails Trouble {
+// Writes the save, unless the disk still has just this from the last write. So a check needs no
+// free room. One that was only loaded is written all the same, to find out whether the folder takes
+// it.
+pub fn Store.ensure_saved(edit self, contents: [u8]) fails Trouble {
   // It only succeeds if it has just found these contents, or written them.
   claim if succeeds {
-    (last Store.read returned some(seen) and seen == contents) or Store.save returned _
+    (last Store.read returned some(seen) and seen == contents) or Store.write returned _
   }
 
-  is_written = @has_written and @in_doubt is none and @own is some(kept) and kept == contents
+  is_written = @own is :written(kept) and kept == contents
   if is_written and @read() is some(there) and there == contents { return }
-  @save(contents)
+  @write(contents)
 }
 
-pub fn Store.save(edit self, contents: [u8]) fails Trouble {
+fn Store.write(edit self, contents: [u8]) fails Trouble {
   // It only succeeds if the save was written.
   claim if succeeds { io.save returned _ }
 
@@ -64,28 +87,34 @@ pub fn Store.save(edit self, contents: [u8]) fails Trouble {
   // aside.
   claim before io.save(_, _, _) {
     last Store.read returned none
-      or (last Store.read returned some(seen) and (old @own == seen or old @in_doubt == seen))
+      or (last Store.read returned some(seen) and is_own(old @own, seen))
       or set_aside returned _
   }
 
   // From then on, nothing else counts as this run's own save.
-  claim if succeeds {
-    @own is some(kept) and kept == contents and @in_doubt is none
-  }
+  claim if succeeds { @own is :written(kept) and kept == contents }
 
+  var before = @own.last_known()
   if @read() is some(there) {
-    if @own == there or @in_doubt == there {
-      @own = there
+    if @own.includes(there) {
+      before = there
     } else if @decode_or_set_aside(there) is not none {
-      fail Trouble.unread
+      fail Trouble.other_save
     }
   }
 
-  @in_doubt = copy contents
+  @own = :in_doubt(before, contents)
   folder = @folder()
   on_disk(() => io.save("{folder}/{save_name}", contents))
-  @own = @in_doubt.take()
-  @has_written = true
+  @own = :written(contents)
+}
+
+// This doesn't use `Own.includes`, so that a slip there can't change the claim too.
+spec fn is_own(own: Own, seen: [u8]) -> Bool {
+  (own is :loaded(loaded) and loaded == seen)
+    or (own is :written(written) and written == seen)
+    or (own is :in_doubt(some(before), _) and before == seen)
+    or (own is :in_doubt(_, tried) and tried == seen)
 }
 
 fn Store.folder(self) -> Path fails Trouble { @folder else fail Trouble.no_home }

@@ -16,7 +16,7 @@ fn opened() -> Store {
 // Runs a window that saves once, and is then closed.
 fn leave_save(last_opened: Size) {
   var store = opened()
-  store.save(save_of(last_opened))
+  store.write(save_of(last_opened))
 }
 
 test "what's saved is loaded by the next run" {
@@ -43,20 +43,20 @@ test "with neither, there's nowhere to save" {
 
 test "a second window can neither load nor save, even once the first has closed" {
   var first = opened(), second = Store.new()
-  first.save(save_of(1))
+  first.write(save_of(1))
   expect second.load() fails :in_use
-  expect second.save(save_of(2)) fails :in_use
+  expect second.write(save_of(2)) fails :in_use
 
   _ = take first
-  expect second.save(save_of(2)) fails :unread
+  expect second.write(save_of(2)) fails :other_save
   expect Fs.files[save_path] == save_of(1)
 }
 
 test "a folder that's removed is made again, and held again" {
   var store = opened()
-  store.save(save_of(1))
+  store.write(save_of(1))
   io.remove_tree("state")
-  store.save(save_of(2))
+  store.write(save_of(2))
   expect Fs.files[save_path] == save_of(2)
   expect opened() fails :in_use
 }
@@ -67,7 +67,7 @@ test "each damaged save is set aside under a name of its own, whenever it's foun
   expect store.load() == Summer {} and store.has_set_aside
 
   Fs.files[save_path] = copy "more rubbish".bytes
-  store.save(save_of(1))
+  store.write(save_of(1))
   expect Fs.files["state/canal/damaged-1"] == "rubbish".bytes
   expect Fs.files["state/canal/damaged-2"] == "more rubbish".bytes
   expect Fs.files[save_path] == save_of(1)
@@ -78,22 +78,22 @@ test "a save that couldn't be read isn't overwritten, even once it can be" {
   Fs.denied = [save_path]
   var store = Store.new()
   expect store.load() fails :disk(:denied)
-  expect store.save(save_of(2)) fails :disk(:denied)
+  expect store.write(save_of(2)) fails :disk(:denied)
 
   Fs.denied = []
-  expect store.save(save_of(2)) fails :unread
+  expect store.write(save_of(2)) fails :other_save
   expect Fs.files[save_path] == save_of(1)
 }
 
 test "whichever step of a save fails, the next save succeeds" {
   var store = opened()
-  store.save(save_of(1))
+  store.write(save_of(1))
   Fs.failing_changes = [Fs.changes_tried + each(0..8)]
-  store.save(save_of(2)) catch _ {}
+  store.write(save_of(2)) catch _ {}
   Fs.failing_changes = []
   expect [save_of(1), save_of(2)].has(Fs.files[save_path])
 
-  store.save(save_of(3))
+  store.write(save_of(3))
   expect Fs.files[save_path] == save_of(3)
 }
 
@@ -125,7 +125,7 @@ test "whatever happens to the save, the game replaces its own and no other sound
       :save(choice) | :failing_save(choice, _) => {
         if event is :failing_save(_, step) { Fs.failing_changes = [Fs.changes_tried + step] }
         var is_saved = true
-        store.save(save_of(choice)) catch _ { is_saved = false }
+        store.write(save_of(choice)) catch _ { is_saved = false }
         Fs.failing_changes = []
 
         after: List<u8>? = copy Fs.files.get(save_path)

@@ -250,7 +250,7 @@ pub fn why_not_saved(trouble: Trouble) -> Text {
   match trouble {
     :no_home => "neither XDG_STATE_HOME nor HOME is set"
     :in_use => "it's open in another window"
-    :unread => "it would replace a save that wasn't read"
+    :other_save => "it would replace a save that wasn't read"
     :no_answer => "the disk isn't answering"
     :disk(:not_folder | :exists) => "the place for the save is not a folder"
     :disk(:is_folder | :not_file | :link) => "the save is not an ordinary file"

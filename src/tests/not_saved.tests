@@ -13,7 +13,7 @@ import ./player { Player }
 with view
 
 test "the list has room for any reason for not saving, beside all else that it says" {
-  troubles: List<Trouble> = [:no_home, :in_use, :unread, :no_answer]
+  troubles: List<Trouble> = [:no_home, :in_use, :other_save, :no_answer]
   var player = Player.new(1, (80, 22))
   before = player.types("a1axs1uq")
   for trouble in troubles + FsError.all.map(reason => Trouble.disk(reason)) {
