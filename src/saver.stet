@@ -10,9 +10,9 @@ pub shared port Saver = Tray {
   offer,
   status,
   due_since,
-  next_job,
+  start_save,
   report,
-  end_job,
+  end_save,
   is_idle,
   check,
   is_saved,
@@ -25,15 +25,12 @@ pub data Status { trouble: Trouble? = none, has_set_aside: Bool = false }
 pub type Tray {
   latest: Summer,
   status: Status,
-  // How many changes there have been, and how many of them the save has.
-  changes: Size = 0,
-  saved_changes: Size = 0,
+  // Until the summer has changed, there's no play to lose.
+  has_changed: Bool = false,
   // When the next save was first asked for, or none if none is due.
   due_since: MonotonicTime?,
   is_saving: Bool = false,
 }
-
-type Job { summer: Summer, changes: Size }
 
 // A save is due from the start, to find out whether the folder can be written.
 pub fn Tray.new(take loaded: Summer, status: Status = Status {}) -> Tray {
@@ -58,18 +55,17 @@ const last_save_time = 30s
 // Offering the same summer again does nothing. Games share their histories, so comparing is quick.
 fn Tray.offer(edit self, take current: Summer) {
   if current == @latest { return }
-  @latest = current
-  @count_change()
+  (@latest, @has_changed) = (current, true)
+  @ask_for_save()
 }
 
-// The save may have been removed or replaced since it was made. So if there's any play to lose, it
-// counts as unsaved until the disk has been looked at again.
+// The save may have been removed or replaced since it was made. So if there's any play to lose,
+// this has the disk looked at again.
 fn Tray.check(edit self) {
-  if @changes > 0 { @count_change() }
+  if @has_changed { @ask_for_save() }
 }
 
-fn Tray.count_change(edit self) {
-  @changes += 1
+fn Tray.ask_for_save(edit self) {
   if @due_since is none { @due_since = Clock.monotonic() }
   tray_changed.wake_all()
 }
@@ -77,11 +73,14 @@ fn Tray.count_change(edit self) {
 fn Tray.status(self) -> Status { @status }
 fn Tray.due_since(self) -> MonotonicTime? { @due_since }
 fn Tray.is_idle(self) -> Bool { @due_since is none and not @is_saving }
-fn Tray.is_saved(self) -> Bool { @saved_changes == @changes }
 
-fn Tray.next_job(edit self) -> Job {
+// With none due or under way, the last save began after the last change, and `status` is its
+// result.
+fn Tray.is_saved(self) -> Bool { not @has_changed or (@is_idle() and @status.trouble is none) }
+
+fn Tray.start_save(edit self) -> Summer {
   (@due_since, @is_saving) = (none, true)
-  Job { summer: @latest, changes: @changes }
+  @latest
 }
 
 fn Tray.report(edit self, status: Status) {
@@ -89,45 +88,37 @@ fn Tray.report(edit self, status: Status) {
   @status = status
 }
 
-fn Tray.end_job(edit self, changes: Size, status: Status) {
-  if status.trouble is none { @saved_changes = changes }
+fn Tray.end_save(edit self, status: Status) {
   @is_saving = false
   @report(status)
   tray_changed.wake_all()
 }
 
 // Saves each change for as long as `play` runs, and then makes sure that the save has them all.
-pub fn keep_saving<R>(edit opened: Store, play: fn() -> R) -> R {
+pub fn keep_saving<R>(edit folder: Store, play: fn() -> R) -> R {
   tasks.cancel_when_with(
-    edit opened,
+    edit folder,
     () => {
       result = play()
       finish()
       result
     },
-    (edit lent) => {
-      var rested_at = Clock.monotonic()
-      while tray_changed.wait_for_item(() => Saver.due_since()) is :ok(since) {
-        (changes, trouble) = tasks.cancel_when(
-          () => {
-            _ = sleep_until(rested_at)
-            job = Saver.next_job()
-            (job.changes, try_to_save(edit lent, job.summer))
-          },
-          () => report_if_late(since),
-        )
-        Saver.end_job(changes, Status { trouble, has_set_aside: lent.has_set_aside })
-        rested_at = Clock.monotonic() + rest_time
-      }
-    },
+    (edit lent) => save_whenever_due(edit lent),
   )
 }
 
-// Runs `work`, and cancels its waits as soon as the player has to be told that play isn't saved.
-pub fn until_trouble<R>(work: fn() -> R) -> R {
-  tasks.cancel_when(work, () => {
-    _ = status_changed.wait_until(() => Saver.status().trouble is not none)
-  })
+// Runs until it's canceled.
+fn save_whenever_due(edit folder: Store) {
+  var rested_at = Clock.monotonic()
+  while tray_changed.wait_for_item(() => Saver.due_since()) is :ok(since) {
+    trouble = reporting_if_late(since + save_time, () => {
+      _ = sleep_until(rested_at)
+      try_to_save(edit folder, Saver.start_save())
+    })
+
+    Saver.end_save(Status { trouble, has_set_aside: folder.has_set_aside })
+    rested_at = Clock.monotonic() + rest_time
+  }
 }
 
 fn try_to_save(edit folder: Store, current: Summer) -> Trouble? {
@@ -136,11 +127,15 @@ fn try_to_save(edit folder: Store, current: Summer) -> Trouble? {
   none
 }
 
-// This only returns once it's canceled, since returning would cancel the save.
-fn report_if_late(due_since: MonotonicTime) {
-  if not sleep_until(due_since + save_time) { return }
-  Saver.report(Status { ..Saver.status(), trouble: :no_answer })
-  _ = tasks.sleep(forever)
+// Runs `work` to its end. If it's still running at the deadline, the player is told.
+fn reporting_if_late<R>(deadline: MonotonicTime, work: fn() -> R) -> R {
+  tasks.cancel_when(work, () => {
+    if not sleep_until(deadline) { return }
+    Saver.report(Status { ..Saver.status(), trouble: :no_answer })
+
+    // Returning would cancel the work.
+    _ = tasks.sleep(forever)
+  })
 }
 
 // Returns false if it's canceled.
@@ -167,4 +162,11 @@ fn catch_up(limit: Duration) {
 // Returns none if the save has every change.
 pub fn why_unsaved() -> Trouble? {
   if Saver.is_saved() { none } else { Saver.status().trouble else Trouble.no_answer }
+}
+
+// Runs `work`, and cancels its waits as soon as the player has to be told that play isn't saved.
+pub fn until_trouble<R>(work: fn() -> R) -> R {
+  tasks.cancel_when(work, () => {
+    _ = status_changed.wait_until(() => Saver.status().trouble is not none)
+  })
 }
