@@ -15,7 +15,7 @@ None.
 9. I'm warned exactly when there's no way to finish. Undoing as often as the warning says lets me finish, and undoing less often doesn't. A warning never changes my game, my undo history or my best result.
 10. Quitting and starting again changes no game, undo history or best result.
 11. Whatever a save holds, I'm never given a position or a result that the rules don't allow.
-12. My play is kept, or I'm told that it isn't. Each change that I've seen is saved within a second, whatever I type next, and all are saved before the game quits or is suspended. Nothing that was saved is lost unless I ask, and a different sound save in place of the game's own is never overwritten, even by N. README.md gives this rule's two limits.
+12. My play is kept, or I'm told that it isn't. Each change that I've seen is saved within a second, whatever I type next, so a kill loses that second at most. All are saved before the game quits or is suspended. Nothing that was saved is lost unless I ask, and a different sound save in place of the game's own is never overwritten, even by N. README.md gives this rule's two limits.
 
 ## Other rules that a player would notice
 
@@ -28,7 +28,7 @@ None.
 
 ### Results
 - Only water is scored. Moves, undo and hints are free, and nothing evaporates during a puzzle.
-- Every puzzle is open from the start. Watching its target met doesn't change it or earn stars.
+- Every puzzle is open from the start. A finished one takes moves again once it's undone or restarted. Watching its target met doesn't change it or earn stars.
 - The target earns three stars, up to half as much again earns two, and any other finish earns one.
 
 ### Messages, hints and warnings
@@ -49,8 +49,8 @@ None.
 ### Keeping the summer
 - The program starts on the list, with the puzzle that was last opened chosen. So opening another puzzle is a change, and moving up and down the list isn't.
 - Q, Ctrl-C, SIGTERM and closing the terminal all count as quitting, and the last two drop any keys that are still waiting.
-- Quitting waits up to 30 seconds for the disk. Ctrl-Z waits up to a second, and then suspends anyway, after printing "canal: your latest play is not saved yet: " and the reason on standard error. No other key waits for the disk.
-- "Not saved" shows on every page while a save has failed or is over a second late, and play goes on. Each change tries again. So do quitting and Ctrl-Z, unless the run changed nothing, and any of these writes a missing save again or sets a damaged one aside.
+- Quitting waits up to 30 seconds for the disk. Ctrl-Z waits up to a second, and then suspends anyway. If any play is still unsaved, it prints "canal: your latest play is not saved yet: " and the reason. No other key waits for the disk.
+- "Not saved" shows on every page once a save has failed or a change has waited a second for one, until a save succeeds. Play goes on. Each change tries again. So do quitting and Ctrl-Z, unless the run changed nothing, and any of these writes a missing save again or sets a damaged one aside.
 - The game's own save is the one that it last loaded or wrote. After a failed save, both what it tried to write and the save before it count. One that couldn't be read at the start isn't its own, and is never merged with that run's play.
 - A save is damaged if it makes no sense, or holds anything that legal moves from the start couldn't give. All twelve puzzles then start afresh, and for that run the list says "A damaged save was set aside."
 - A second copy on the same folder leaves the screen and the save alone, prints "canal: this summer is already open in another window" on standard error, and exits with 1. A copy that was killed blocks nothing.
